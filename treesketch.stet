@@ -2,7 +2,39 @@
 
 pub module
 
+import bitset { BitSet }
+import ./search { Problem }
 import ./shape { Shape }
+
+// One place where a pattern was found. `nodes[part]` is the document's node for that node of the
+// pattern, so the nodes are in the order that the pattern is written in.
+pub data Match { nodes: List<Size> }
+
+// Returns the root of the branch, which is the node that the pattern's root matched.
+pub fn Match.branch(self) -> Size { @nodes[0] }
+
+// Returns a match for each of the smallest branches that contain the pattern, in document order. A
+// branch contains the pattern if deleting some of its nodes could leave the pattern, where a
+// deleted node's children take its place. Of the matches that fit in a branch, the one that
+// finishes earliest is returned.
+//
+// `matches(part, node)` says whether a node of the document may stand for a part of the pattern.
+// It's called once for each pair, and if it fails, then so does the search.
+pub fn find<Part, Node, E>(
+  pattern: Tree<Part>,
+  document: Tree<Node>,
+  matches: fn(Part, Node) -> Bool fails E,
+) -> List<Match> fails E {
+  var candidates = List.filled(pattern.size(), BitSet.new())
+  for node, value in document.values {
+    for part, wanted in pattern.values {
+      if matches(wanted, value) { candidates[part].add(node) }
+    }
+  }
+
+  problem = Problem { pattern: pattern.shape, document: document.shape, candidates }
+  problem.solve().map(nodes => Match { nodes })
+}
 
 // An ordered tree, for a pattern or a document. A node is named by its number in document order:
 // the root is 0, and each node comes just before its descendants.

@@ -21,3 +21,34 @@ pub fn Shape.add_child(edit self, child: Shape) {
 
   @ends[0] = @ends.size
 }
+
+// A shape that's being built in document order. The open nodes are `current` and its ancestors, and
+// their entries in `ends` are 0 until they're closed.
+pub type Draft { ends: List<Size>, parents: List<Size>, pub readonly current: Size }
+
+// Returns a draft that has only a root, which stays open until the draft is finished.
+pub fn Draft.new() -> Draft { Draft { ends: [0], parents: [0], current: 0 } }
+
+pub fn Draft.size(self) -> Size { @ends.size }
+
+// Adds a last child to the current node, and makes that child current.
+pub fn Draft.open(edit self) {
+  @parents.push(@current)
+  @current = @ends.size
+  @ends.push(0)
+}
+
+pub fn Draft.close(edit self) {
+  require @current != 0
+
+  @ends[@current] = @ends.size
+  @current = @parents[@current]
+}
+
+pub fn Draft.finish(take self) -> Shape {
+  require @current == 0
+
+  var ends = take @ends
+  ends[0] = ends.size
+  Shape { ends, parents: take @parents }
+}

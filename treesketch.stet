@@ -4,7 +4,7 @@ pub module
 
 import bitset { BitSet }
 import ./search { Problem }
-import ./shape { Shape }
+import ./shape { Draft, Shape }
 
 // One place where a pattern was found. `nodes[part]` is the document's node for that node of the
 // pattern, so the nodes are in the order that the pattern is written in.
@@ -40,7 +40,10 @@ pub fn find<Part, Node, E>(
 // the root is 0, and each node comes just before its descendants.
 pub type Tree<T> { shape: Shape, values: List<T> }
 
+Tree is Equal
+
 // Returns a tree with this root and these children, as in `Tree("ul", [Tree("li"), Tree("li")])`.
+// It takes time for each node of the children, so make a deep document with a Builder.
 pub fn Tree.new(take value: T, take children: List<Tree<T>> = []) -> Tree<T> {
   var shape = Shape.new(), values: List<T> = [value]
   for child in take children {
@@ -86,4 +89,51 @@ pub fn Tree.children(self, node: Size) -> List<Size> {
   }
 
   children
+}
+
+// Builds a tree from a parser's events, in constant time for each node. The root is open from the
+// start, and `finish` closes it.
+pub type Builder<T> { draft: Draft, values: List<T> }
+
+// A Builder's calls of `open` and `close` didn't pair up. `left_open` has the innermost open node.
+pub type Unbalanced = nothing_to_close | left_open(Size)
+
+Unbalanced is Shown {
+  fn text(self) -> Text {
+    match self {
+      :nothing_to_close => "a node was closed, but none had been opened"
+      :left_open(node) => "node {node} was opened, but never closed"
+    }
+  }
+}
+
+pub fn Builder.new(take root: T) -> Builder<T> { Builder { draft: Draft.new(), values: [root] } }
+
+// Returns the innermost open node, which will be the parent of the next node that's added.
+pub fn Builder.current(self) -> Size { @draft.current }
+
+// Adds a node and returns its number. Until it's closed, new nodes go inside it.
+pub fn Builder.open(edit self, take value: T) -> ignorable Size {
+  @draft.open()
+  @values.push(value)
+  @draft.current
+}
+
+// Closes the innermost open node. It fails, and changes nothing, if that's the root.
+pub fn Builder.close(edit self) fails Unbalanced {
+  if @draft.current == 0 { fail :nothing_to_close }
+  @draft.close()
+}
+
+// Adds a node that has no children, and returns its number.
+pub fn Builder.leaf(edit self, take value: T) -> ignorable Size {
+  node = @open(value)
+  @draft.close()
+  node
+}
+
+// Returns the tree, or fails if any node but the root is still open, as in a file that was cut off.
+pub fn Builder.finish(take self) -> Tree<T> fails Unbalanced {
+  if @draft.current != 0 { fail :left_open(@draft.current) }
+  Tree { shape: (take @draft).finish(), values: take @values }
 }

@@ -43,7 +43,7 @@ pub type Tree<T> { shape: Shape, values: List<T> }
 Tree is Equal
 
 // Returns a tree with this root and these children, as in `Tree("ul", [Tree("li"), Tree("li")])`.
-// It takes time for each node of the children, so make a deep document with a Builder.
+// It takes time for each node of the children, so make a deep document with `of` or a Builder.
 pub fn Tree.new(take value: T, take children: List<Tree<T>> = []) -> Tree<T> {
   var shape = Shape.new(), values: List<T> = [value]
   for child in take children {
@@ -52,6 +52,31 @@ pub fn Tree.new(take value: T, take children: List<Tree<T>> = []) -> Tree<T> {
   }
 
   Tree { shape, values }
+}
+
+// Returns the tree that's reached from `root`, for data that's already a tree of some other type.
+// The values should be cheap handles to that data, such as ids or borrows. It doesn't recurse, so
+// any depth will do, but the data mustn't have a cycle.
+pub fn Tree.of<T: Copy, E>(take root: T, children_of: fn(take T) -> List<T> fails E) -> Tree<T>
+    fails E {
+  // `children_of` takes its argument so that T can be a borrow, which the children then outlive.
+  var draft = Draft.new(), values = List<T>()
+
+  // The nodes that are still to be added, each with its parent's number. The next one is last.
+  var waiting = List<(Size, T)>(), value = take root
+  loop {
+    var children = children_of(value)
+    while children.pop() is some(child) { waiting.push((draft.current, child)) }
+    values.push(value)
+
+    (parent, next) = waiting.pop() else break
+    while draft.current > parent { draft.close() }
+    draft.open()
+    value = next
+  }
+
+  while draft.current > 0 { draft.close() }
+  Tree { shape: draft.finish(), values }
 }
 
 // Returns the number of nodes, which is at least 1.

@@ -5,6 +5,16 @@
 
 // A node's branch is node..ends[node]. The root has no parent, and its entry in `parents` is 0.
 pub type Shape { pub readonly ends: List<Size>, pub readonly parents: List<Size> }
+  claim @ends.size >= 1 and @parents.size == @ends.size and @ends[0] == @ends.size
+  claim every node in 0..@ends.size { node < @ends[node] <= @ends.size }
+
+  // Branches nest, and a node's parent is the nearest of its ancestors.
+  claim every node in 1..@ends.size { @parents[node] < node < @ends[@parents[node]] }
+  claim every upper in 0..@ends.size {
+    every lower in upper + 1..@ends[upper] {
+      @ends[lower] <= @ends[upper] and upper <= @parents[lower]
+    }
+  }
 
 // Returns the shape of a tree that has only a root.
 pub fn Shape.new() -> Shape { Shape { ends: [1], parents: [0] } }
@@ -13,8 +23,20 @@ pub fn Shape.size(self) -> Size { @ends.size }
 
 // Makes a whole tree the root's last child.
 pub fn Shape.add_child(edit self, child: Shape) {
+  claim @size() == (old self).size() + child.size()
+
   offset = @ends.size
   for node in 0..child.size() {
+    invariant @ends.size == offset + node and @parents.size == offset + node
+    invariant every i in 0..offset {
+      @ends[i] == (old @ends)[i] and @parents[i] == (old @parents)[i]
+    }
+
+    invariant every i in offset..offset + node {
+      @ends[i] == offset + child.ends[i - offset]
+        and @parents[i] == if i == offset { 0 } else { offset + child.parents[i - offset] }
+    }
+
     @ends.push(offset + child.ends[node])
     @parents.push(if node == 0 { 0 } else { offset + child.parents[node] })
   }
@@ -25,6 +47,22 @@ pub fn Shape.add_child(edit self, child: Shape) {
 // A shape that's being built in document order. The open nodes are `current` and its ancestors, and
 // their entries in `ends` are 0 until they're closed.
 pub type Draft { ends: List<Size>, parents: List<Size>, pub readonly current: Size }
+  claim @parents.size == @ends.size and @current < @ends.size
+  claim @ends[0] == 0 and @ends[@current] == 0
+  claim every node in 0..@ends.size {
+    if @ends[node] == 0 { node <= @current } else { node < @ends[node] <= @ends.size }
+  }
+
+  // These are Shape's claims, with an open node's branch taken to have no end.
+  claim every node in 1..@ends.size {
+    @parents[node] < node and (@ends[@parents[node]] == 0 or node < @ends[@parents[node]])
+  }
+  claim every upper in 0..@ends.size {
+    every lower in upper + 1..@ends.size {
+      (if @ends[upper] == 0 or lower < @ends[upper] { upper <= @parents[lower] })
+        and if lower < @ends[upper] { 0 < @ends[lower] <= @ends[upper] }
+    }
+  }
 
 // Returns a draft that has only a root, which stays open until the draft is finished.
 pub fn Draft.new() -> Draft { Draft { ends: [0], parents: [0], current: 0 } }

@@ -39,6 +39,7 @@ pub fn find<Part, Node, E>(
 // An ordered tree, for a pattern or a document. A node is named by its number in document order:
 // the root is 0, and each node comes just before its descendants.
 pub type Tree<T> { shape: Shape, values: List<T> }
+  claim @values.size == @shape.size()
 
 Tree is Equal
 
@@ -119,6 +120,7 @@ pub fn Tree.children(self, node: Size) -> List<Size> {
 // Builds a tree from a parser's events, in constant time for each node. The root is open from the
 // start, and `finish` closes it.
 pub type Builder<T> { draft: Draft, values: List<T> }
+  claim @values.size == @draft.size()
 
 // A Builder's calls of `open` and `close` didn't pair up. `left_open` has the innermost open node.
 pub type Unbalanced = nothing_to_close | left_open(Size)

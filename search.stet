@@ -6,11 +6,34 @@
 // descendants, and which has no other such node below it. So the search finds each part's spots
 // from those of its children, and never has to backtrack. The root's spots are the answer.
 
+part proofs/search
+
 import bitset { BitSet }
 import ./shape { Shape }
 
 // `candidates[part]` has the nodes that passed the user's test for that part.
-pub data Problem { pattern: read Shape, document: read Shape, candidates: List<BitSet> }
+pub type Problem {
+  pub readonly pattern: read Shape,
+  pub readonly document: read Shape,
+  pub readonly candidates: List<BitSet>,
+}
+  claim @candidates.size == @pattern.size()
+  claim every part in 0..@candidates.size {
+    every node: Int {
+      if @candidates[part].has(node) { 0 <= node < @document.size() }
+    }
+  }
+
+// Returns a problem in which no part has any candidates yet.
+pub fn Problem.new(pattern: Shape, document: Shape) -> Problem {
+  Problem { pattern, document, candidates: List.filled(pattern.size(), BitSet.new()) }
+}
+
+pub fn Problem.allow(edit self, part: Size, node: Size) {
+  require part < @pattern.size(), node < @document.size()
+
+  @candidates[part].add(node)
+}
 
 // Returns the node of each part, for each of the smallest branches that contain the pattern.
 pub fn Problem.solve(self) -> List<List<Size>> {
@@ -20,18 +43,44 @@ pub fn Problem.solve(self) -> List<List<Size>> {
 
 // Returns each part's spots.
 fn Problem.all_spots(self) -> List<BitSet> {
+  claim @has_spots(result, 0)
+
   var spots = List.filled(@pattern.size(), BitSet.new())
   var gaps = List.filled<Gap?>(@pattern.size(), none)
 
   // A part's descendants come after it, so in reverse they're done first.
-  for part in reverse 0..@pattern.size() { spots[part] = @spots_of(part, spots, edit gaps) }
+  for part in reverse 0..@pattern.size() {
+    invariant @has_spots(spots, part), are_true(gaps, spots)
+    invariant every earlier in 0..part { gaps[earlier] is none }
+
+    spots[part] = @spots_of(part, spots, edit gaps)
+  }
 
   spots
 }
 
 fn Problem.spots_of(self, part: Size, spots: [BitSet], edit gaps: [Gap?]) -> BitSet {
-  var found = BitSet.new(), latest: Size? = none
-  for node in @candidates[part].iter() {
+  proved require part < @pattern.size(), @has_spots(spots, part + 1), are_true(gaps, spots)
+  claim every node: Int { result.has(node) == @is_spot(part, node) }
+  claim are_true(gaps, spots), every earlier in 0..=part { gaps[earlier] == (old gaps)[earlier] }
+
+  var found = BitSet.new(), latest: Size? = none, from: Size = 0
+  while @candidates[part].first_from(from) is some(node) {
+    decreases @document.size() - from
+    invariant from <= @document.size()
+    invariant are_true(gaps, spots)
+    invariant every earlier in 0..=part { gaps[earlier] == (old gaps)[earlier] }
+    invariant if latest is some(last) { last < from and @fits_at(part, last) }
+    invariant every other in 0..from {
+      if @fits_at(part, other) { latest is some(last) and other <= last }
+    }
+
+    invariant every other: Int {
+      found.has(other)
+        == (other < from and @fits_at(part, other) and (latest == other or @is_spot(part, other)))
+    }
+
+    from = node + 1
     if not @children_fit(part, node, spots, edit gaps) { continue }
 
     // The nodes that are kept don't overlap, so only the latest can be an ancestor of this one.
@@ -45,9 +94,30 @@ fn Problem.spots_of(self, part: Size, spots: [BitSet], edit gaps: [Gap?]) -> Bit
 
 // Whether the part's children fit below the node, side by side and in order.
 fn Problem.children_fit(self, part: Size, node: Size, spots: [BitSet], edit gaps: [Gap?]) -> Bool {
+  proved require part < @pattern.size(), node < @document.size()
+  proved require @has_spots(spots, part + 1), are_true(gaps, spots)
+  claim result == @fit_between(part + 1, @pattern.ends[part], node + 1, @document.ends[node])
+  claim are_true(gaps, spots), every earlier in 0..=part { gaps[earlier] == (old gaps)[earlier] }
+
   var child = part + 1, from = node + 1
   while child < @pattern.ends[part] {
-    spot = next_spot(spots[child], from, edit gaps[child]) else return false
+    invariant part < child <= @pattern.ends[part], node < from <= @document.ends[node]
+    invariant are_true(gaps, spots)
+    invariant every earlier in 0..=part { gaps[earlier] == (old gaps)[earlier] }
+    invariant @fit_between(part + 1, @pattern.ends[part], node + 1, @document.ends[node])
+      == @fit_between(child, @pattern.ends[part], from, @document.ends[node])
+
+    next = next_spot(spots[child], from, edit gaps[child])
+    proof first_spot_is_best(
+      self,
+      spots[child],
+      child,
+      @pattern.ends[part],
+      from,
+      @document.ends[node],
+      next,
+    )
+    spot = next else return false
     from = @document.ends[spot]
     if from > @document.ends[node] { return false }
     child = @pattern.ends[child]
@@ -63,6 +133,9 @@ data Gap { from: Size, next: Size? }
 // remembering the last gap means that its spots are scanned only once. Without that, many
 // candidates ahead of one distant spot would take quadratic time.
 fn next_spot(spots: BitSet, from: Size, edit last: Gap?) -> Size? {
+  proved require is_true(last, spots)
+  claim is_first(spots, from, result), is_true(last, spots)
+
   if last is some(gap) and gap.from <= from <= (gap.next else from) { return gap.next }
 
   next = spots.first_from(from)

@@ -2,7 +2,6 @@
 
 pub module
 
-import bitset { BitSet }
 import ./search { Problem }
 import ./shape { Draft, Shape }
 
@@ -25,14 +24,13 @@ pub fn find<Part, Node, E>(
   document: Tree<Node>,
   matches: fn(Part, Node) -> Bool fails E,
 ) -> List<Match> fails E {
-  var candidates = List.filled(pattern.size(), BitSet.new())
+  var problem = Problem(pattern.shape, document.shape)
   for node, value in document.values {
     for part, wanted in pattern.values {
-      if matches(wanted, value) { candidates[part].add(node) }
+      if matches(wanted, value) { problem.allow(part, node) }
     }
   }
 
-  problem = Problem { pattern: pattern.shape, document: document.shape, candidates }
   problem.solve().map(nodes => Match { nodes })
 }
 

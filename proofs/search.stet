@@ -1,0 +1,136 @@
+// Why the search is right. Nothing here is compiled.
+
+part of search
+
+// Whether the siblings from `part` up to `stop` fit, with their descendants, in the branches that
+// lie within from..to. It tries every node for every part.
+spec fn Problem.fit_between(self, part: Int, stop: Int, from: Int, to: Int) -> Bool {
+  require 0 <= part, stop <= @pattern.size(), 0 <= from, to <= @document.size()
+  decreases max(@pattern.size() - part, 0)
+
+  part >= stop or any node in from..to {
+    @candidates[part].has(node)
+      and @document.ends[node] <= to
+      and @fit_between(part + 1, @pattern.ends[part], node + 1, @document.ends[node])
+      and @fit_between(@pattern.ends[part], stop, @document.ends[node], to)
+  }
+}
+
+// Whether the node can stand for the part, with the part's descendants below it.
+spec fn Problem.fits_at(self, part: Int, node: Int) -> Bool {
+  require 0 <= part < @pattern.size()
+
+  0 <= node < @document.size()
+    and @candidates[part].has(node)
+    and @fit_between(part + 1, @pattern.ends[part], node + 1, @document.ends[node])
+}
+
+spec fn Problem.is_spot(self, part: Int, node: Int) -> Bool {
+  require 0 <= part < @pattern.size()
+
+  @fits_at(part, node)
+    and every lower in node + 1..@document.ends[node] { not @fits_at(part, lower) }
+}
+
+// Whether `spots` is right for the parts from `first` on.
+spec fn Problem.has_spots(self, spots: [BitSet], first: Int) -> Bool {
+  require 0 <= first
+
+  spots.size == @pattern.size() and every part in first..spots.size {
+    every node: Int { spots[part].has(node) == @is_spot(part, node) }
+  }
+}
+
+spec fn is_first(spots: BitSet, from: Size, next: Size?) -> Bool {
+  (if next is some(spot) { from <= spot and spots.has(spot) }) and every other: Int {
+    if other >= from and spots.has(other) { next is some(spot) and spot <= other }
+  }
+}
+
+spec fn is_true(last: Gap?, spots: BitSet) -> Bool {
+  if last is some(gap) { is_first(spots, gap.from, gap.next) } else { true }
+}
+
+spec fn are_true(gaps: [Gap?], spots: [BitSet]) -> Bool {
+  gaps.size == spots.size and every part in 0..gaps.size { is_true(gaps[part], spots[part]) }
+}
+
+// Returns a spot in the branch of a node where the part fits: the last node there that fits.
+spec fn Problem.spot_in(self, part: Int, node: Int, before: Int) -> Int {
+  require 0 <= part < @pattern.size(), @fits_at(part, node), node < before <= @document.ends[node]
+  require every later in before..@document.ends[node] { not @fits_at(part, later) }
+  decreases before
+  claim node <= result < @document.ends[node] and @is_spot(part, result)
+
+  if @fits_at(part, before - 1) { before - 1 } else { @spot_in(part, node, before - 1) }
+}
+
+// Wherever a part fits at `from` or later, its first spot from there finishes no later.
+proof fn first_spot_finishes_first(
+  problem: Problem,
+  spots: BitSet,
+  part: Int,
+  from: Size,
+  next: Size?,
+  node: Int,
+) {
+  require 0 <= part < problem.pattern.size()
+  require every other: Int { spots.has(other) == problem.is_spot(part, other) }
+  require is_first(spots, from, next), from <= node, problem.fits_at(part, node)
+  claim next is some(spot)
+    and spot < problem.document.size()
+    and problem.document.ends[spot] <= problem.document.ends[node]
+    and (node <= spot or problem.document.ends[spot] <= node)
+
+  inner = problem.spot_in(part, node, problem.document.ends[node])
+  prove spots.has(inner)
+}
+
+proof fn more_room_still_fits(
+  problem: Problem,
+  part: Int,
+  stop: Int,
+  early: Int,
+  late: Int,
+  to: Int,
+) {
+  require 0 <= part,
+    stop <= problem.pattern.size(),
+    0 <= early <= late,
+    to <= problem.document.size()
+  claim if problem.fit_between(part, stop, late, to) { problem.fit_between(part, stop, early, to) }
+}
+
+// Giving a part its first spot never loses a way to fit it and its later siblings.
+proof fn first_spot_is_best(
+  problem: Problem,
+  spots: BitSet,
+  part: Int,
+  stop: Int,
+  from: Size,
+  to: Int,
+  next: Size?,
+) {
+  require 0 <= part < stop <= problem.pattern.size(), to <= problem.document.size()
+  require every other: Int { spots.has(other) == problem.is_spot(part, other) }
+  require is_first(spots, from, next)
+  claim problem.fit_between(part, stop, from, to)
+    == (next is some(spot)
+      and problem.document.ends[spot] <= to
+      and problem.fit_between(problem.pattern.ends[part], stop, problem.document.ends[spot], to))
+
+  ends = problem.document.ends
+  sibling = problem.pattern.ends[part]
+  prove every node in from..to {
+    if problem.fits_at(part, node)
+        and ends[node] <= to
+        and problem.fit_between(sibling, stop, ends[node], to) {
+      next is some(spot) and ends[spot] <= to and problem.fit_between(sibling, stop, ends[spot], to)
+    }
+  } by {
+    first_spot_finishes_first(problem, spots, part, from, next, node)
+    if next is some(spot) {
+      more_room_still_fits(problem, sibling, stop, ends[spot], ends[node], to)
+    }
+  }
+}

@@ -35,10 +35,65 @@ pub fn Problem.allow(edit self, part: Size, node: Size) {
   @candidates[part].add(node)
 }
 
+// Whether each part has a candidate for its node, and the nodes have the parts' order and ancestry.
+pub spec fn Problem.is_match(self, nodes: [Size]) -> Bool {
+  nodes.size == @pattern.size()
+    and (every part in 0..nodes.size {
+      nodes[part] < @document.size() and @candidates[part].has(nodes[part])
+    })
+    and @keeps_shape(nodes)
+}
+
+// The same order and ancestry, for as many parts as have a node.
+pub spec fn Problem.keeps_shape(self, nodes: [Size]) -> Bool {
+  require nodes.size <= @pattern.size(), every node in nodes { node < @document.size() }
+
+  every first in 0..nodes.size {
+    every second in first + 1..nodes.size {
+      nodes[first] < nodes[second]
+        and (second < @pattern.ends[first]) == (nodes[second] < @document.ends[nodes[first]])
+    }
+  }
+}
+
 // Returns the node of each part, for each of the smallest branches that contain the pattern.
 pub fn Problem.solve(self) -> List<List<Size>> {
+  claim every nodes in result { @is_match(nodes) }
+
+  // The branches are in order, and none is inside another.
+  claim every i in 0..result.size {
+    every j in i + 1..result.size { @document.ends[result[i][0]] <= result[j][0] }
+  }
+
+  // The branch of any match at all holds a result.
+  claim every rival: List<Size> {
+    if @is_match(rival) {
+      any nodes in result { rival[0] <= nodes[0] < @document.ends[rival[0]] }
+    }
+  }
+
   spots = @all_spots()
-  spots[0].list().map(branch => @place_parts(spots, branch))
+  branches = spots[0].list()
+  var found = List<List<Size>>()
+  for done, branch in branches {
+    invariant found.size == done
+    invariant every i in 0..done { @is_match(found[i]) and found[i][0] == branches[i] }
+
+    found.push(@place_parts(spots, branch))
+  }
+
+  prove every rival: List<Size> {
+    if @is_match(rival) {
+      any nodes in found { rival[0] <= nodes[0] < @document.ends[rival[0]] }
+    }
+  } by {
+    matched_parts_fit(self, rival, 0)
+    spot = @spot_in(0, rival[0], @document.ends[rival[0]])
+    prove branches.has(spot)
+    if branches.find(spot) is some(at) { prove found[at][0] == spot }
+  }
+
+  found
 }
 
 // Returns each part's spots.
@@ -146,15 +201,62 @@ fn next_spot(spots: BitSet, from: Size, edit last: Gap?) -> Size? {
 // Returns the node of each part, given one of the root's spots. Each part takes the first spot that
 // its parent's branch has left.
 fn Problem.place_parts(self, spots: [BitSet], branch: Size) -> List<Size> {
-  // `free[part]` is where the next child of that part may start.
+  proved require @has_spots(spots, 0), @is_spot(0, branch)
+  claim @is_match(result) and result[0] == branch
+
+  // `free[part]` is where the next child of that part may start, and `waiting[part]` is that child.
   var nodes: List<Size> = [branch], free: List<Size> = [branch + 1]
+  spec var waiting: List<Int> = [1]
   for part in 1..@pattern.size() {
+    invariant nodes.size == part and free.size == part and waiting.size == part
+    invariant nodes[0] == branch
+    invariant every placed in 0..part { @fits_at(placed, nodes[placed]) }
+    invariant @keeps_shape(nodes)
+    invariant every placed in 0..part { @is_next_child(placed, waiting[placed], part) }
+    invariant every placed in 0..part {
+      nodes[placed] < free[placed] <= @document.ends[nodes[placed]]
+    }
+
+    invariant every placed in 0..part {
+      every lower in placed + 1..min(part, @pattern.ends[placed]) {
+        @document.ends[nodes[lower]] <= free[placed]
+      }
+    }
+
+    invariant every placed in 0..part {
+      @fit_between(
+        waiting[placed],
+        @pattern.ends[placed],
+        free[placed],
+        @document.ends[nodes[placed]],
+      )
+    }
+
     parent = @pattern.parents[part]
-    node =
-      spots[part].first_from(free[parent]) else panic("a spot has room for its part's children")
+    prove waiting[parent] == part
+    next = spots[part].first_from(free[parent])
+    proof first_spot_is_best(
+      self,
+      spots[part],
+      part,
+      @pattern.ends[parent],
+      free[parent],
+      @document.ends[nodes[parent]],
+      next,
+    )
+    prove next is some(spot) and @document.ends[spot] <= @document.ends[nodes[parent]]
+    node = next else panic("a spot has room for its part's children")
+    prove every placed in 0..part {
+      nodes[placed] < node
+        and (part < @pattern.ends[placed]) == (node < @document.ends[nodes[placed]])
+    } by {
+      cases placed < parent, placed == parent, part < @pattern.ends[placed]
+    }
+
     free[parent] = @document.ends[node]
     nodes.push(node)
     free.push(node + 1)
+    spec waiting = waiting.with_item_at(parent, @pattern.ends[part]) + [part + 1]
   }
 
   nodes

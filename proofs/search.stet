@@ -134,3 +134,44 @@ proof fn first_spot_is_best(
     }
   }
 }
+
+// Whether `child` is the parent's first child that's `from` or later, or else the parent's end.
+spec fn Problem.is_next_child(self, parent: Int, child: Int, from: Int) -> Bool {
+  require 0 <= parent < @pattern.size(), 1 <= from
+
+  parent < child <= @pattern.ends[parent]
+    and (child == @pattern.ends[parent] or (from <= child and @pattern.parents[child] == parent))
+    and every other in from..child { @pattern.parents[other] != parent }
+}
+
+// In any match, each part fits at its node.
+proof fn matched_parts_fit(problem: Problem, nodes: [Size], part: Int) {
+  require problem.is_match(nodes), 0 <= part < nodes.size
+  claim problem.fits_at(part, nodes[part])
+
+  matched_children_fit(problem, nodes, part, part + 1, nodes[part] + 1)
+}
+
+proof fn matched_children_fit(problem: Problem, nodes: [Size], parent: Int, child: Int, from: Int) {
+  require problem.is_match(nodes), 0 <= parent < child <= nodes.size, 0 <= from
+  require child >= problem.pattern.ends[parent] or from <= nodes[child]
+  decreases nodes.size - child
+  claim problem.fit_between(
+    child,
+    problem.pattern.ends[parent],
+    from,
+    problem.document.ends[nodes[parent]],
+  )
+
+  if child < problem.pattern.ends[parent] {
+    matched_children_fit(problem, nodes, child, child + 1, nodes[child] + 1)
+    matched_children_fit(
+      problem,
+      nodes,
+      parent,
+      problem.pattern.ends[child],
+      problem.document.ends[nodes[child]],
+    )
+    prove problem.candidates[child].has(nodes[child])
+  }
+}

@@ -56,9 +56,24 @@ pub spec fn Problem.keeps_shape(self, nodes: [Size]) -> Bool {
   }
 }
 
+// Whether each part that has a node finishes no later than in any other match that has the same
+// node for its parent. That is, it's to the left of the rival's node, or within that node's branch.
+pub spec fn Problem.is_earliest(self, nodes: [Size]) -> Bool {
+  require nodes.size <= @pattern.size(), every node in nodes { node < @document.size() }
+
+  every rival: List<Size> {
+    every part in 1..nodes.size {
+      if @is_match(rival) and rival[@pattern.parents[part]] == nodes[@pattern.parents[part]] {
+        @document.ends[nodes[part]] <= rival[part]
+          or rival[part] <= nodes[part] < @document.ends[rival[part]]
+      }
+    }
+  }
+}
+
 // Returns the node of each part, for each of the smallest branches that contain the pattern.
 pub fn Problem.solve(self) -> List<List<Size>> {
-  claim every nodes in result { @is_match(nodes) }
+  claim every nodes in result { @is_match(nodes) and @is_earliest(nodes) }
 
   // The branches are in order, and none is inside another.
   claim every i in 0..result.size {
@@ -77,7 +92,9 @@ pub fn Problem.solve(self) -> List<List<Size>> {
   var found = List<List<Size>>()
   for done, branch in branches {
     invariant found.size == done
-    invariant every i in 0..done { @is_match(found[i]) and found[i][0] == branches[i] }
+    invariant every i in 0..done {
+      @is_match(found[i]) and @is_earliest(found[i]) and found[i][0] == branches[i]
+    }
 
     found.push(@place_parts(spots, branch))
   }
@@ -202,7 +219,7 @@ fn next_spot(spots: BitSet, from: Size, edit last: Gap?) -> Size? {
 // its parent's branch has left.
 fn Problem.place_parts(self, spots: [BitSet], branch: Size) -> List<Size> {
   proved require @has_spots(spots, 0), @is_spot(0, branch)
-  claim @is_match(result) and result[0] == branch
+  claim @is_match(result) and @is_earliest(result) and result[0] == branch
 
   // `free[part]` is where the next child of that part may start, and `waiting[part]` is that child.
   var nodes: List<Size> = [branch], free: List<Size> = [branch + 1]
@@ -232,6 +249,19 @@ fn Problem.place_parts(self, spots: [BitSet], branch: Size) -> List<Size> {
       )
     }
 
+    // No rival can start a part's next child before `free`, so none can do better than its first
+    // spot.
+    invariant @is_earliest(nodes)
+    invariant every rival: List<Size> {
+      every placed in 0..part {
+        if @is_match(rival)
+            and rival[placed] == nodes[placed]
+            and waiting[placed] < @pattern.ends[placed] {
+          free[placed] <= rival[waiting[placed]]
+        }
+      }
+    }
+
     parent = @pattern.parents[part]
     prove waiting[parent] == part
     next = spots[part].first_from(free[parent])
@@ -251,6 +281,15 @@ fn Problem.place_parts(self, spots: [BitSet], branch: Size) -> List<Size> {
         and (part < @pattern.ends[placed]) == (node < @document.ends[nodes[placed]])
     } by {
       cases placed < parent, placed == parent, part < @pattern.ends[placed]
+    }
+
+    prove every rival: List<Size> {
+      if @is_match(rival) and rival[parent] == nodes[parent] {
+        @document.ends[node] <= rival[part] or rival[part] <= node < @document.ends[rival[part]]
+      }
+    } by {
+      matched_parts_fit(self, rival, part)
+      first_spot_finishes_first(self, spots[part], part, free[parent], next, rival[part])
     }
 
     free[parent] = @document.ends[node]

@@ -71,21 +71,22 @@ pub spec fn Problem.is_earliest(self, nodes: [Size]) -> Bool {
   }
 }
 
+// Whether these are the earliest matches of all the smallest branches, in order.
+pub spec fn Problem.is_solved_by(self, found: [List<Size>]) -> Bool {
+  (every nodes in found { @is_match(nodes) and @is_earliest(nodes) })
+    and (every i in 0..found.size {
+      every j in i + 1..found.size { @document.ends[found[i][0]] <= found[j][0] }
+    })
+    and every rival: List<Size> {
+      if @is_match(rival) {
+        any nodes in found { rival[0] <= nodes[0] < @document.ends[rival[0]] }
+      }
+    }
+}
+
 // Returns the node of each part, for each of the smallest branches that contain the pattern.
 pub fn Problem.solve(self) -> List<List<Size>> {
-  claim every nodes in result { @is_match(nodes) and @is_earliest(nodes) }
-
-  // The branches are in order, and none is inside another.
-  claim every i in 0..result.size {
-    every j in i + 1..result.size { @document.ends[result[i][0]] <= result[j][0] }
-  }
-
-  // The branch of any match at all holds a result.
-  claim every rival: List<Size> {
-    if @is_match(rival) {
-      any nodes in result { rival[0] <= nodes[0] < @document.ends[rival[0]] }
-    }
-  }
+  claim @is_solved_by(result)
 
   spots = @all_spots()
   branches = spots[0].list()
@@ -97,6 +98,13 @@ pub fn Problem.solve(self) -> List<List<Size>> {
     }
 
     found.push(@place_parts(spots, branch))
+  }
+
+  // No spot is inside another, so each branch ends before the next one starts.
+  prove every i in 0..branches.size {
+    every j in i + 1..branches.size { @document.ends[branches[i]] <= branches[j] }
+  } by {
+    prove @is_spot(0, branches[i]), @is_spot(0, branches[j]), branches[i] < branches[j]
   }
 
   prove every rival: List<Size> {

@@ -2,12 +2,14 @@
 
 pub module
 
+part proofs/treesketch
+
 import ./search { Problem }
 import ./shape { Draft, Shape }
 
 // One place where a pattern was found. `nodes[part]` is the document's node for that node of the
 // pattern, so the nodes are in the order that the pattern is written in.
-pub data Match { nodes: List<Size> }
+pub data Match { nodes: List<Size> } where nodes.size >= 1
 
 // Returns the root of the branch, which is the node that the pattern's root matched.
 pub fn Match.branch(self) -> Size { @nodes[0] }
@@ -24,14 +26,37 @@ pub fn find<Part, Node, E>(
   document: Tree<Node>,
   matches: fn(Part, Node) -> Bool fails E,
 ) -> List<Match> fails E {
+  claim if succeeds {
+    every found in result { is_match(pattern, document, matches, found.nodes) }
+  }
+
+  claim if succeeds { are_in_order(document, result) }
+  claim if succeeds {
+    every rival: List<Size> {
+      if is_match(pattern, document, matches, rival) {
+        has_one_within(document, result, rival[0]) and every found in result {
+          not document.is_above(found.branch(), rival[0])
+            and finishes_no_later(pattern, document, found.nodes, rival)
+        }
+      }
+    }
+  }
+
   var problem = Problem(pattern.shape, document.shape)
   for node, value in document.values {
+    invariant has_answers(problem, pattern, document, matches, node, 0)
+
     for part, wanted in pattern.values {
+      invariant has_answers(problem, pattern, document, matches, node, part)
+
       if matches(wanted, value) { problem.allow(part, node) }
     }
   }
 
-  problem.solve().map(nodes => Match { nodes })
+  solutions = problem.solve()
+  all = solutions.map(nodes => Match { nodes })
+  proof solves_the_same(problem, pattern, document, matches, solutions, all)
+  all
 }
 
 // An ordered tree, for a pattern or a document. A node is named by its number in document order:
@@ -161,4 +186,67 @@ pub fn Builder.leaf(edit self, take value: T) -> ignorable Size {
 pub fn Builder.finish(take self) -> Tree<T> fails Unbalanced {
   if @draft.current != 0 { fail :left_open(@draft.current) }
   Tree { shape: (take @draft).finish(), values: take @values }
+}
+
+// The claims above are written in terms of these definitions, which are never compiled.
+
+pub spec fn Tree.is_above(self, upper: Size, lower: Size) -> Bool {
+  upper < @size() and upper < lower < @end(upper)
+}
+
+pub spec fn Tree.is_left_of(self, left: Size, right: Size) -> Bool {
+  left < @size() and @end(left) <= right
+}
+
+// Whether each part has a node of its own that passes the test, and the nodes have exactly the
+// parts' ancestry and order.
+pub spec fn is_match<Part, Node, E>(
+  pattern: Tree<Part>,
+  document: Tree<Node>,
+  matches: fn(Part, Node) -> Bool fails E,
+  nodes: [Size],
+) -> Bool {
+  nodes.size == pattern.size()
+    and (every part, node in nodes {
+      node < document.size() and matches(pattern.value(part), document.value(node)) returns true
+    })
+    and every a in 0..nodes.size {
+      every b in 0..nodes.size {
+        (a == b) == (nodes[a] == nodes[b])
+          and pattern.is_above(a, b) == document.is_above(nodes[a], nodes[b])
+          and pattern.is_left_of(a, b) == document.is_left_of(nodes[a], nodes[b])
+      }
+    }
+}
+
+// Whether the branches go from left to right, so that none is repeated or inside another.
+pub spec fn are_in_order<Node>(document: Tree<Node>, all: [Match]) -> Bool {
+  every i in 0..all.size {
+    every j in i + 1..all.size { document.is_left_of(all[i].branch(), all[j].branch()) }
+  }
+}
+
+pub spec fn has_one_within<Node>(document: Tree<Node>, all: [Match], branch: Size) -> Bool {
+  any found in all {
+    found.branch() == branch or document.is_above(branch, found.branch())
+  }
+}
+
+// Whether, wherever two matches have the same node for a part, none of that part's children
+// finishes later in the first. A node finishes after its descendants and those to its left.
+pub spec fn finishes_no_later<Part, Node>(
+  pattern: Tree<Part>,
+  document: Tree<Node>,
+  nodes: [Size],
+  rival: [Size],
+) -> Bool {
+  require nodes.size == pattern.size(), rival.size == pattern.size()
+
+  every part in 0..nodes.size {
+    if pattern.parent(part) is some(parent) and nodes[parent] == rival[parent] {
+      nodes[part] == rival[part]
+        or document.is_left_of(nodes[part], rival[part])
+        or document.is_above(rival[part], nodes[part])
+    }
+  }
 }

@@ -11,6 +11,13 @@ part proofs/search
 import bitset { BitSet }
 import ./shape { Shape }
 
+// One place where a pattern was found. `nodes[part]` is the document's node for that node of the
+// pattern, so the nodes are in the order that the pattern is written in.
+pub data Match { nodes: List<Size> } where nodes.size >= 1
+
+// Returns the root of the branch, which is the node that the pattern's root matched.
+pub fn Match.branch(self) -> Size { @nodes[0] }
+
 // `candidates[part]` has the nodes that passed the user's test for that part.
 pub type Problem {
   pub readonly pattern: read Shape,
@@ -72,32 +79,34 @@ pub spec fn Problem.is_earliest(self, nodes: [Size]) -> Bool {
 }
 
 // Whether these are the earliest matches of all the smallest branches, in order.
-pub spec fn Problem.is_solved_by(self, found: [List<Size>]) -> Bool {
-  (every nodes in found { @is_match(nodes) and @is_earliest(nodes) })
-    and (every i in 0..found.size {
-      every j in i + 1..found.size { @document.ends[found[i][0]] <= found[j][0] }
+pub spec fn Problem.is_solved_by(self, all: [Match]) -> Bool {
+  (every found in all { @is_match(found.nodes) and @is_earliest(found.nodes) })
+    and (every i in 0..all.size {
+      every j in i + 1..all.size { @document.ends[all[i].branch()] <= all[j].branch() }
     })
     and every rival: List<Size> {
       if @is_match(rival) {
-        any nodes in found { rival[0] <= nodes[0] < @document.ends[rival[0]] }
+        any found in all { rival[0] <= found.branch() < @document.ends[rival[0]] }
       }
     }
 }
 
-// Returns the node of each part, for each of the smallest branches that contain the pattern.
-pub fn Problem.solve(self) -> List<List<Size>> {
+// Returns a match for each of the smallest branches that contain the pattern.
+pub fn Problem.solve(self) -> List<Match> {
   claim @is_solved_by(result)
+  claim never panics
+  claim terminates
 
   spots = @all_spots()
   branches = spots[0].list()
-  var found = List<List<Size>>()
+  var all = List<Match>()
   for done, branch in branches {
-    invariant found.size == done
+    invariant all.size == done
     invariant every i in 0..done {
-      @is_match(found[i]) and @is_earliest(found[i]) and found[i][0] == branches[i]
+      @is_match(all[i].nodes) and @is_earliest(all[i].nodes) and all[i].branch() == branches[i]
     }
 
-    found.push(@place_parts(spots, branch))
+    all.push(Match { nodes: @place_parts(spots, branch) })
   }
 
   // No spot is inside another, so each branch ends before the next one starts.
@@ -109,16 +118,16 @@ pub fn Problem.solve(self) -> List<List<Size>> {
 
   prove every rival: List<Size> {
     if @is_match(rival) {
-      any nodes in found { rival[0] <= nodes[0] < @document.ends[rival[0]] }
+      any found in all { rival[0] <= found.branch() < @document.ends[rival[0]] }
     }
   } by {
     matched_parts_fit(self, rival, 0)
     spot = @spot_in(0, rival[0], @document.ends[rival[0]])
     prove branches.has(spot)
-    if branches.find(spot) is some(at) { prove found[at][0] == spot }
+    if branches.find(spot) is some(at) { prove all[at].branch() == spot }
   }
 
-  found
+  all
 }
 
 // Returns each part's spots.

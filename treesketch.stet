@@ -4,15 +4,14 @@ pub module
 
 part proofs/treesketch
 
+must only panic explicitly
+
 import ./search { Problem }
 import ./shape { Draft, Shape }
 
-// One place where a pattern was found. `nodes[part]` is the document's node for that node of the
-// pattern, so the nodes are in the order that the pattern is written in.
-pub data Match { nodes: List<Size> } where nodes.size >= 1
-
-// Returns the root of the branch, which is the node that the pattern's root matched.
-pub fn Match.branch(self) -> Size { @nodes[0] }
+// One place where a pattern was found. `nodes[part]` is the document's node for that part of the
+// pattern, and `branch()` is the first of those, which the pattern's root matched.
+pub type Match = search.Match
 
 // Returns a match for each of the smallest branches that contain the pattern, in document order. A
 // branch contains the pattern if deleting some of its nodes could leave the pattern, where a
@@ -43,19 +42,18 @@ pub fn find<Part, Node, E>(
   }
 
   var problem = Problem(pattern.shape, document.shape)
-  for node, value in document.values {
+  for node in 0..document.size() {
     invariant has_answers(problem, pattern, document, matches, node, 0)
 
-    for part, wanted in pattern.values {
+    for part in 0..pattern.size() {
       invariant has_answers(problem, pattern, document, matches, node, part)
 
-      if matches(wanted, value) { problem.allow(part, node) }
+      if matches(pattern.value(part), document.value(node)) { problem.allow(part, node) }
     }
   }
 
-  solutions = problem.solve()
-  all = solutions.map(nodes => Match { nodes })
-  proof solves_the_same(problem, pattern, document, matches, solutions, all)
+  all = problem.solve()
+  proof solves_the_same(problem, pattern, document, matches, all)
   all
 }
 

@@ -38,12 +38,10 @@ proof fn solves_the_same<Part, Node, E>(
   pattern: Tree<Part>,
   document: Tree<Node>,
   matches: fn(Part, Node) -> Bool fails E,
-  solutions: [List<Size>],
   all: [Match],
 ) {
   require has_answers(problem, pattern, document, matches, document.size(), 0)
-  require problem.is_solved_by(solutions)
-  require all.size == solutions.size, every i in 0..all.size { all[i].nodes == solutions[i] }
+  require problem.is_solved_by(all)
   claim every found in all { is_match(pattern, document, matches, found.nodes) } by {
     means_the_same(problem, pattern, document, matches, found.nodes)
   }
@@ -58,7 +56,7 @@ proof fn solves_the_same<Part, Node, E>(
     }
   } by {
     means_the_same(problem, pattern, document, matches, rival)
-    beats_rival(problem, pattern, document, solutions, all, rival)
+    beats_rival(problem, pattern, document, all, rival)
   }
 }
 
@@ -66,13 +64,11 @@ proof fn beats_rival<Part, Node>(
   problem: Problem,
   pattern: Tree<Part>,
   document: Tree<Node>,
-  solutions: [List<Size>],
   all: [Match],
   rival: List<Size>,
 ) {
   require identical(problem.pattern, pattern.shape), identical(problem.document, document.shape)
-  require problem.is_solved_by(solutions), problem.is_match(rival)
-  require all.size == solutions.size, every i in 0..all.size { all[i].nodes == solutions[i] }
+  require problem.is_solved_by(all), problem.is_match(rival)
   claim has_one_within(document, all, rival[0])
   claim every found in all { not document.is_above(found.branch(), rival[0]) }
   claim every found in all { finishes_no_later(pattern, document, found.nodes, rival) }

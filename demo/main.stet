@@ -1,0 +1,80 @@
+// A program that uses the package. It reads a shop's offers from two versions of its page, which
+// wrap them in quite different markup, with one pattern.
+import html
+import treesketch { Builder, Tree, find }
+
+type Node = element(Text) | text(Text)
+
+// What each part of the pattern stands for.
+type Part = section | heading | words | price
+
+const plain_page = """
+  <section><h2>Kettle</h2><s>$30</s> <b>$24</b></section>
+  <section><h2>Toaster</h2><s>$45</s> <b>$39</b></section>
+  """
+
+const redesigned_page = """
+  <section class="sale">
+    <h1>Winter sale</h1>
+    <p>Delivery is <em>$5</em>, or free over <em>$50</em>.</p>
+    <section>
+      <header><img src="kettle.png"><h3><a href="/kettle">Kettle</a></h3></header>
+      <div><div>Was <span>$30</span></div><div>Now <strong><span>$22</span></strong></div></div>
+    </section>
+    <section><h3>Mixer</h3><p>Sold out</p></section>
+    <section>
+      <h3>Toaster</h3>
+      <ul><li><del>$45</del></li><li>New!</li><li><ins>$35</ins></li></ul>
+    </section>
+  </section>
+  """
+
+fn is_a(part: Part, node: Node) -> Bool {
+  match part {
+    :section => node is :element(name) and name == "section"
+    :heading => node is :element(name) and name is "h1" | "h2" | "h3"
+    :words => node is :text(_)
+    :price => node is :text(text) and text.starts_with("$")
+  }
+}
+
+// This expects every end tag to be there, and a page in the wild may need a real HTML parser.
+fn read_page(source: Str) -> Tree<Node> {
+  var page = Builder(Node.element("page"))
+  for token in html.tokens(source) {
+    match token {
+      :start(tag) if html.is_void(tag.name) => page.leaf(:element(tag.name))
+      :start(tag) => page.open(:element(tag.name))
+      :end(_) => page.close()
+      :text(text) if not text.is_blank() => page.leaf(:text(text.trim()))
+      :text(_) | :comment(_) => {}
+    }
+  }
+
+  page.finish()
+}
+
+fn text_of(page: Tree<Node>, node: Size) -> Text {
+  :text(text) = page.value(node) else panic("this part only matches text")
+  text
+}
+
+fn print_offers(source: Str) {
+  heading = Tree(Part.heading, [Tree(Part.words)])
+  offer = Tree(Part.section, [heading, Tree(Part.price), Tree(Part.price)])
+
+  page = read_page(source)
+  for found in find(offer, page, is_a) {
+    [_, _, name, was, now] = found.nodes else panic("a match has a node for each part")
+    Console.print("  {text_of(page, name)}: was {text_of(page, was)}, now {text_of(page, now)}")
+  }
+}
+
+fn main() {
+  Console.print("The plain page")
+  print_offers(plain_page)
+
+  // The whole sale also has a heading and two prices, but only the smallest sections are returned.
+  Console.print("The redesigned page")
+  print_offers(redesigned_page)
+}

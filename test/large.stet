@@ -1,10 +1,11 @@
 // Searches documents of millions of nodes, including the shapes that would make a careless search
-// overflow its stack or take quadratic time. It checks each answer, and prints how long it took.
+// overflow its stack or take quadratic time. It checks each answer, and how long it took.
 import treesketch { Builder, Match, Tree, find }
 
 const size = 2_000_000
 
 data WrongAnswer { case: Text }
+data TooSlow { case: Text }
 
 fn search(case: Str, pattern: Tree<Char>, document: Tree<Char>, count: Int, last: [Size]) {
   start = Clock.monotonic()
@@ -15,6 +16,9 @@ fn search(case: Str, pattern: Tree<Char>, document: Tree<Char>, count: Int, last
   if found.size != count or (found.last() is some(final) and final.nodes != last) {
     fail WrongAnswer { case }
   }
+
+  // A part takes about 10 ms, so this leaves room for a slow machine, but not for quadratic time.
+  if took > 1s * pattern.size() { fail TooSlow { case } }
 }
 
 fn numbers(from: Size, to: Size) -> List<Size> { List.filled_by(to - from, i => Size(from + i)) }

@@ -116,6 +116,7 @@ pub fn Problem.solve(self) -> List<Match> {
     prove @is_spot(0, branches[i]), @is_spot(0, branches[j]), branches[i] < branches[j]
   }
 
+  // The root fits at any match's branch, so it has a spot in there.
   prove every rival: List<Size> {
     if @is_match(rival) {
       any found in all { rival[0] <= found.branch() < @document.ends[rival[0]] }
@@ -139,6 +140,7 @@ fn Problem.all_spots(self) -> List<BitSet> {
 
   // A part's descendants come after it, so in reverse they're done first.
   for part in reverse 0..@pattern.size() {
+    // The later parts have their spots, and nothing has been remembered about the others.
     invariant @has_spots(spots, part), are_true(gaps, spots)
     invariant every earlier in 0..part { gaps[earlier] is none }
 
@@ -156,9 +158,9 @@ fn Problem.spots_of(self, part: Size, spots: [BitSet], edit gaps: [Gap?]) -> Bit
   var found = BitSet.new(), latest: Size? = none, from: Size = 0
   while @candidates[part].first_from(from) is some(node) {
     decreases @document.size() - from
-    invariant from <= @document.size()
-    invariant are_true(gaps, spots)
-    invariant every earlier in 0..=part { gaps[earlier] == (old gaps)[earlier] }
+
+    // `latest` is the last node so far that fits. It's kept until one below it turns out to fit
+    // too.
     invariant if latest is some(last) { last < from and @fits_at(part, last) }
     invariant every other in 0..from {
       if @fits_at(part, other) { latest is some(last) and other <= last }
@@ -243,7 +245,6 @@ fn Problem.place_parts(self, spots: [BitSet], branch: Size) -> List<Size> {
   spec var waiting: List<Int> = [1]
   for part in 1..@pattern.size() {
     invariant nodes.size == part and free.size == part and waiting.size == part
-    invariant nodes[0] == branch
     invariant every placed in 0..part { @fits_at(placed, nodes[placed]) }
     invariant @keeps_shape(nodes)
     invariant every placed in 0..part { @is_next_child(placed, waiting[placed], part) }
@@ -257,6 +258,7 @@ fn Problem.place_parts(self, spots: [BitSet], branch: Size) -> List<Size> {
       }
     }
 
+    // Each part's remaining children still fit in what's left of its node's branch.
     invariant every placed in 0..part {
       @fit_between(
         waiting[placed],
@@ -293,13 +295,8 @@ fn Problem.place_parts(self, spots: [BitSet], branch: Size) -> List<Size> {
     )
     prove next is some(spot) and @document.ends[spot] <= @document.ends[nodes[parent]]
     node = next else panic("a spot has room for its part's children")
-    prove every placed in 0..part {
-      nodes[placed] < node
-        and (part < @pattern.ends[placed]) == (node < @document.ends[nodes[placed]])
-    } by {
-      cases placed < parent, placed == parent, part < @pattern.ends[placed]
-    }
 
+    // A rival's node for this part is one where it fits, and the first spot finishes no later.
     prove every rival: List<Size> {
       if @is_match(rival) and rival[parent] == nodes[parent] {
         @document.ends[node] <= rival[part] or rival[part] <= node < @document.ends[rival[part]]

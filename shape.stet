@@ -27,16 +27,6 @@ pub fn Shape.add_child(edit self, child: Shape) {
 
   offset = @ends.size
   for node in 0..child.size() {
-    invariant @ends.size == offset + node and @parents.size == offset + node
-    invariant every i in 0..offset {
-      @ends[i] == (old @ends)[i] and @parents[i] == (old @parents)[i]
-    }
-
-    invariant every i in offset..offset + node {
-      @ends[i] == offset + child.ends[i - offset]
-        and @parents[i] == if i == offset { 0 } else { offset + child.parents[i - offset] }
-    }
-
     @ends.push(offset + child.ends[node])
     @parents.push(if node == 0 { 0 } else { offset + child.parents[node] })
   }

@@ -2,8 +2,6 @@
 
 pub module
 
-part proofs/treesketch
-
 must only panic explicitly
 
 import ./search { Problem }
@@ -30,6 +28,8 @@ pub fn find<Part, Node, E>(
   }
 
   claim if succeeds { are_in_order(document, result) }
+
+  // Any match at all has a result within its branch, has none above it, and doesn't finish sooner.
   claim if succeeds {
     every rival: List<Size> {
       if is_match(pattern, document, matches, rival) {
@@ -43,8 +43,6 @@ pub fn find<Part, Node, E>(
 
   var problem = Problem(pattern.shape, document.shape)
   for node in 0..document.size() {
-    invariant has_answers(problem, pattern, document, matches, node, 0)
-
     for part in 0..pattern.size() {
       invariant has_answers(problem, pattern, document, matches, node, part)
 
@@ -52,9 +50,7 @@ pub fn find<Part, Node, E>(
     }
   }
 
-  all = problem.solve()
-  proof solves_the_same(problem, pattern, document, matches, all)
-  all
+  problem.solve()
 }
 
 // An ordered tree, for a pattern or a document. A node is named by its number in document order:
@@ -247,4 +243,24 @@ pub spec fn finishes_no_later<Part, Node>(
         or document.is_above(rival[part], nodes[part])
     }
   }
+}
+
+// Whether the candidates are the test's answers, for the pairs that come before this one.
+spec fn has_answers<Part, Node, E>(
+  problem: Problem,
+  pattern: Tree<Part>,
+  document: Tree<Node>,
+  matches: fn(Part, Node) -> Bool fails E,
+  next_node: Int,
+  next_part: Int,
+) -> Bool {
+  identical(problem.pattern, pattern.shape)
+    and identical(problem.document, document.shape)
+    and every part in 0..pattern.size() {
+      every node in 0..document.size() {
+        problem.candidates[part].has(node)
+          == ((node < next_node or (node == next_node and part < next_part))
+            and matches(pattern.value(part), document.value(node)) returns true)
+      }
+    }
 }

@@ -86,21 +86,6 @@ proof fn first_spot_finishes_first(
   prove spots.has(inner)
 }
 
-proof fn more_room_still_fits(
-  problem: Problem,
-  part: Int,
-  stop: Int,
-  early: Int,
-  late: Int,
-  to: Int,
-) {
-  require 0 <= part,
-    stop <= problem.pattern.size(),
-    0 <= early <= late,
-    to <= problem.document.size()
-  claim if problem.fit_between(part, stop, late, to) { problem.fit_between(part, stop, early, to) }
-}
-
 // Giving a part its first spot never loses a way to fit it and its later siblings.
 proof fn first_spot_is_best(
   problem: Problem,
@@ -129,9 +114,6 @@ proof fn first_spot_is_best(
     }
   } by {
     first_spot_finishes_first(problem, spots, part, from, next, node)
-    if next is some(spot) {
-      more_room_still_fits(problem, sibling, stop, ends[spot], ends[node], to)
-    }
   }
 }
 
@@ -172,6 +154,5 @@ proof fn matched_children_fit(problem: Problem, nodes: [Size], parent: Int, chil
       problem.pattern.ends[child],
       problem.document.ends[nodes[child]],
     )
-    prove problem.candidates[child].has(nodes[child])
   }
 }

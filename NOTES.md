@@ -19,3 +19,11 @@
    branch twice.
 5. Adding wrappers or unrelated nodes to a document never makes my pattern stop being found.
 6. When several matches fit in a branch, I get the one that finishes earliest.
+
+## Other rules
+- A tree always has exactly one root, so there's no empty pattern or document. To search several
+  trees at once, put them under a root of your own, which the test is asked about too.
+- `Tree.of` doesn't look for cycles, and runs out of memory on one. A node that's reached twice
+  becomes two nodes.
+- A `Builder.close` that fails changes nothing. The root is only closed by `finish`.
+- Two trees are `==` if they have the same shape and equal values.

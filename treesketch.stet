@@ -111,12 +111,17 @@ pub fn Tree.value(self, node: Size) -> read T {
 pub fn Tree.end(self, node: Size) -> Size {
   require node < @size()
 
+  // The branch has just the nodes whose chain of parents leads here.
+  claim result <= @size()
+  claim every other in 0..@size() { (node <= other < result) == @climbs_to(other, node) }
+
   @shape.ends[node]
 }
 
 // Returns none for the root.
 pub fn Tree.parent(self, node: Size) -> Size? {
   require node < @size()
+  claim if result is some(parent) { parent < node } else { node == 0 }
 
   if node == 0 { none } else { @shape.parents[node] }
 }
@@ -125,8 +130,23 @@ pub fn Tree.parent(self, node: Size) -> Size? {
 pub fn Tree.children(self, node: Size) -> List<Size> {
   require node < @size()
 
+  // It lists just the nodes that have this parent, each once and in order.
+  claim every other: Size {
+    result.has(other) == (other < @size() and @parent(other) == node)
+  }
+
+  claim every i in 1..result.size { @is_left_of(result[i - 1], result[i]) }
+
   var children = List<Size>(), child = node + 1
   while child < @end(node) {
+    invariant node < child <= @end(node), child == @end(node) or @parent(child) == node
+    invariant every other: Size {
+      children.has(other) == (other < child and @parent(other) == node)
+    }
+
+    invariant every i in 0..children.size { @is_left_of(children[i], child) }
+    invariant every i in 1..children.size { @is_left_of(children[i - 1], children[i]) }
+
     children.push(child)
     child = @end(child)
   }
@@ -183,6 +203,14 @@ pub fn Builder.finish(take self) -> Tree<T> fails Unbalanced {
 }
 
 // The claims above are written in terms of these definitions, which are never compiled.
+
+// Whether following the links from `lower` to its parent, any number of times, reaches `upper`.
+pub spec fn Tree.climbs_to(self, lower: Size, upper: Size) -> Bool {
+  require lower < @size()
+  decreases lower
+
+  lower == upper or (@parent(lower) is some(parent) and @climbs_to(parent, upper))
+}
 
 pub spec fn Tree.is_above(self, upper: Size, lower: Size) -> Bool {
   upper < @size() and upper < lower < @end(upper)

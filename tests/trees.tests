@@ -1,6 +1,6 @@
 import json
 import treesketch { Tree, find }
-import ./outline { outline, tree_of }
+import ./outline { end_of, outline, tree_of }
 
 test "a tree's nodes are numbered in document order" {
   tree = Tree("a", [Tree("b", [Tree("c"), Tree("d")]), Tree("e")])
@@ -15,6 +15,19 @@ test "a root alone is a tree" {
   tree = Tree(7)
   expect tree.size() == 1 and tree.value(0) == 7 and tree.end(0) == 1
   expect tree.parent(0) is none and tree.children(0).is_empty()
+}
+
+test "a tree reads back as the outline that it was made from" (root: u8, rest: List<(u8, u8)>) {
+  lines = outline(root, rest)
+  tree = tree_of(lines)
+  expect tree.size() == lines.size
+  for node, line in lines {
+    expect tree.value(node) == line.label and tree.end(node) == end_of(lines, node)
+    expect tree.parent(node) == lines[..node].find_last_where(above => above.depth < line.depth)
+
+    below = List.filled_by(end_of(lines, node) - node - 1, i => node + 1 + i)
+    expect tree.children(node).map(Int) == below.filter(at => lines[at].depth == line.depth + 1)
+  }
 }
 
 test "a tree can be made by following ids" (root: u8, rest: List<(u8, u8)>) {

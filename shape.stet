@@ -23,7 +23,12 @@ pub fn Shape.size(self) -> Size { @ends.size }
 
 // Makes a whole tree the root's last child.
 pub fn Shape.add_child(edit self, child: Shape) {
-  claim @size() == (old self).size() + child.size()
+  spec start = (old self).size()
+
+  claim @size() == start + child.size()
+  claim every node in 0..start { @parents[node] == (old @parents)[node] }
+  claim @parents[start] == 0
+  claim every node in 1..child.size() { @parents[start + node] == start + child.parents[node] }
 
   offset = @ends.size
   for node in 0..child.size() {

@@ -4,6 +4,8 @@ pub module
 
 must only panic explicitly
 
+part proofs/trees
+
 import ./search { Problem }
 import ./shape { Draft, Shape }
 
@@ -63,8 +65,21 @@ Tree is Equal
 // Returns a tree with this root and these children, as in `Tree("ul", [Tree("li"), Tree("li")])`.
 // It takes time for each node of the children, so make a deep document with `of` or a Builder.
 pub fn Tree.new(take value: T, take children: List<Tree<T>> = []) -> Tree<T> {
+  // The root comes first, then the whole of each child in turn, and nothing else.
+  claim identical(result.value(0), old value)
+  claim result.size() == 1 + total_size(old children)
+  claim every i, child in old children {
+    result.has_child_at(1 + total_size((old children)[..i]), child)
+  }
+
   var shape = Shape.new(), values: List<T> = [value]
-  for child in take children {
+  for done, child in take children {
+    invariant shape.size() == 1 + total_size((old children)[..done]), values.size == shape.size()
+    invariant identical(values[0], old value)
+    invariant every i in 0..done {
+      holds_child(shape, values, 1 + total_size((old children)[..i]), (old children)[i])
+    }
+
     shape.add_child(child.shape)
     values.append(take child.values)
   }
@@ -210,6 +225,18 @@ pub spec fn Tree.climbs_to(self, lower: Size, upper: Size) -> Bool {
   decreases lower
 
   lower == upper or (@parent(lower) is some(parent) and @climbs_to(parent, upper))
+}
+
+pub spec fn total_size<T>(trees: [Tree<T>]) -> Int { trees.sum(tree => tree.size()) }
+
+// Whether the root has a child at `start`, and the nodes from there have `child`'s values and
+// links.
+pub spec fn Tree.has_child_at(self, start: Int, child: Tree<T>) -> Bool {
+  1 <= start and start + child.size() <= @size() and every node in 0..child.size() {
+    identical(@value(start + node), child.value(node))
+      and @parent(start + node)
+        == (if child.parent(node) is some(parent) { start + parent } else { 0 })
+  }
 }
 
 pub spec fn Tree.is_above(self, upper: Size, lower: Size) -> Bool {

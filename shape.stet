@@ -41,7 +41,7 @@ pub fn Shape.add_child(edit self, child: Shape) {
 
 // A shape that's being built in document order. The open nodes are `current` and its ancestors, and
 // their entries in `ends` are 0 until they're closed.
-pub type Draft { ends: List<Size>, parents: List<Size>, pub readonly current: Size }
+pub type Draft { ends: List<Size>, pub readonly parents: List<Size>, pub readonly current: Size }
   claim @parents.size == @ends.size and @current < @ends.size
   claim @ends[0] == 0 and @ends[@current] == 0
   claim every node in 0..@ends.size {

@@ -43,3 +43,42 @@ test "a builder makes the same tree as nested calls do" (root: u8, rest: List<(u
   for _ in 0..depth { builder.close() }
   expect builder.finish() == tree_of(lines)
 }
+
+type Event = open(u8) | leaf(u8) | close
+
+// This reads the tree back node by node, so it doesn't rest on `==`.
+test "a builder agrees with a stack of open nodes, however its calls pair up" (
+  events: List<Event>,
+  closes_the_rest: Bool,
+) {
+  var builder = Builder(u8(0)), open: List<Size> = [0]
+  var values: List<u8> = [0], parents: List<Size?> = [none]
+  for event in events {
+    match event {
+      :open(value) | :leaf(value) => {
+        node = if event is :open(_) { builder.open(value) } else { builder.leaf(value) }
+        expect node == values.size
+        values.push(value)
+        parents.push(open.last())
+        if event is :open(_) { open.push(node) }
+      }
+      :close if open.size == 1 => expect builder.close() fails :nothing_to_close
+      :close => {
+        builder.close()
+        _ = open.pop()
+      }
+    }
+
+    expect builder.current() == open.last()
+  }
+
+  if open.size > 1 and not closes_the_rest {
+    expect builder.finish() fails :left_open(node) and node == open.last()
+    return
+  }
+
+  for _ in 1..open.size { builder.close() }
+  built = builder.finish()
+  expect List.filled_by(built.size(), node => built.value(node)) == values
+  expect List.filled_by(built.size(), node => built.parent(node)) == parents
+}

@@ -33,3 +33,13 @@ pub fn survives_additions(
   prove is_match(pattern, after, (part, node) => passing.has((part, node)), carried)
   not found_after.is_empty()
 }
+
+// `Tree.of` gives each node the children that were listed for it, as `children` and `value` read
+// them. The table stands for any function that depends only on the value.
+pub fn reads_back(root: Int, table: Map<Int, List<Int>>, node: Size) -> Bool {
+  claim result
+
+  tree = Tree.of(root, value => table.get(value) else [])
+  node >= tree.size()
+    or tree.children(node).map(child => tree.value(child)) == (table.get(tree.value(node)) else [])
+}

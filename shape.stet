@@ -64,6 +64,8 @@ pub fn Draft.new() -> Draft { Draft { ends: [0], parents: [0], current: 0 } }
 
 pub fn Draft.size(self) -> Size { @ends.size }
 
+pub spec fn Draft.is_open(self, node: Size) -> Bool { node < @ends.size and @ends[node] == 0 }
+
 // Adds a last child to the current node, and makes that child current.
 pub fn Draft.open(edit self) {
   @parents.push(@current)

@@ -92,24 +92,66 @@ pub fn Tree.new(take value: T, take children: List<Tree<T>> = []) -> Tree<T> {
 // any depth will do, but the data mustn't have a cycle.
 pub fn Tree.of<T: Copy, E>(take root: T, children_of: fn(take T) -> List<T> fails E) -> Tree<T>
     fails E {
+  // Every node's children have just the values that were listed for it, in that order.
+  claim if succeeds {
+    identical(result.value(0), old root) and every node in 0..result.size() {
+      children_of(result.value(node)) returns listed
+        and identical(listed, result.child_values(node, result.size()))
+    }
+  }
+
   // `children_of` takes its argument so that T can be a borrow, which the children then outlive.
   var draft = Draft.new(), values = List<T>()
 
   // The nodes that are still to be added, each with its parent's number. The next one is last.
   var waiting = List<(Size, T)>(), value = take root
   loop {
-    var children = children_of(value)
-    while children.pop() is some(child) { waiting.push((draft.current, child)) }
-    values.push(value)
+    // The newest node is current, and `value` is its value. Each child that was listed for an
+    // earlier node has either been added or is waiting.
+    invariant draft.size() == values.size + 1, draft.current == values.size
+    invariant can_be_added(waiting, draft), every entry in waiting { entry.0 < values.size }
+    invariant none_is_lost(children_of, values.size, draft.parents, values + [value], waiting)
 
+    var children = children_of(value)
+    spec listed = children
+    spec earlier = waiting
+    proof none_wait(waiting, draft.current)
+    proof none_added(draft.parents, values + [value], draft.current)
+    while children.pop() is some(child) {
+      invariant can_be_added(waiting, draft)
+      invariant identical(children + waiting_for(waiting, draft.current), listed)
+      invariant every node in 0..values.size {
+        identical(waiting_for(waiting, node), waiting_for(earlier, node))
+      }
+
+      waiting.push((draft.current, child))
+    }
+
+    values.push(value)
+    prove none_is_lost(children_of, values.size, draft.parents, values, waiting)
+
+    spec links = draft.parents
     (parent, next) = waiting.pop() else break
-    while draft.current > parent { draft.close() }
+    while draft.current > parent {
+      invariant draft.parents == links, draft.is_open(parent), can_be_added(waiting, draft)
+
+      draft.close()
+    }
+
     draft.open()
     value = next
   }
 
-  while draft.current > 0 { draft.close() }
-  Tree { shape: draft.finish(), values }
+  spec links = draft.parents
+  while draft.current > 0 {
+    invariant draft.parents == links
+
+    draft.close()
+  }
+
+  tree = Tree { shape: draft.finish(), values }
+  proof all_were_added(tree)
+  tree
 }
 
 // Returns the number of nodes, which is at least 1.
@@ -151,6 +193,7 @@ pub fn Tree.children(self, node: Size) -> List<Size> {
   }
 
   claim every i in 1..result.size { @is_left_of(result[i - 1], result[i]) }
+  claim identical(result.map(child => @value(child)), @child_values(node, @size()))
 
   var children = List<Size>(), child = node + 1
   while child < @end(node) {
@@ -161,7 +204,9 @@ pub fn Tree.children(self, node: Size) -> List<Size> {
 
     invariant every i in 0..children.size { @is_left_of(children[i], child) }
     invariant every i in 1..children.size { @is_left_of(children[i - 1], children[i]) }
+    invariant identical(children.map(done => @value(done)), @child_values(node, child))
 
+    proof no_children_in(self, node, child + 1, @end(child))
     children.push(child)
     child = @end(child)
   }
@@ -266,6 +311,16 @@ pub spec fn Tree.has_child_at(self, start: Int, child: Tree<T>) -> Bool {
       and @parent(start + node)
         == (if child.parent(node) is some(parent) { start + parent } else { 0 })
   }
+}
+
+// Returns the values of the nodes before `stop` that have this parent, in document order.
+pub spec fn Tree.child_values(self, parent: Size, stop: Size) -> [T] {
+  require stop <= @size()
+  decreases stop
+
+  if stop == 0 { return [] }
+  earlier = @child_values(parent, stop - 1)
+  if @parent(stop - 1) == parent { earlier + [@value(stop - 1)] } else { earlier }
 }
 
 // These three read the nodes that a builder has so far.

@@ -83,3 +83,14 @@ test "a failure to list a node's children is passed on" {
     id: 3,
   }
 }
+
+test "a node that's reached twice becomes two nodes" {
+  diamond = Tree.of('a', label => match label {
+    'a' => ['b', 'c']
+    'b' | 'c' => ['d']
+    else => []
+  })
+
+  expect List.filled_by(diamond.size(), node => diamond.value(node)) == ['a', 'b', 'd', 'c', 'd']
+  expect List.filled_by(diamond.size(), node => diamond.parent(node)) == [none, 0, 1, 0, 3]
+}

@@ -9,7 +9,57 @@ pub fn find_by_table(
   document: Tree<Int>,
   passing: Set<(Int, Int)>,
 ) -> List<Match> {
+  claim never panics
+  claim terminates
+
   find(pattern, document, (part, node) => passing.has((part, node)))
+}
+
+pub data NoAnswer { part: Int, node: Int }
+
+// The same for a test that can fail, which this one does for any pair that isn't in its table.
+pub fn find_by_partial_table(
+  pattern: Tree<Int>,
+  document: Tree<Int>,
+  answers: Map<(Int, Int), Bool>,
+) -> List<Match> fails NoAnswer {
+  claim never panics
+  claim terminates
+
+  // The search passes on the test's own failure, and never hides one.
+  claim if fails NoAnswer { part, node } { not answers.has((part, node)) }
+  claim succeeds == every node in 0..document.size() {
+    every part in 0..pattern.size() { answers.has((pattern.value(part), document.value(node))) }
+  }
+
+  find(pattern, document, (part, node) => answers.get((part, node))
+    else fail NoAnswer { part, node })
+}
+
+// A pattern is found in a document that's just like it, at the very same nodes. This claim isn't
+// worded by `is_match`, so it would fail if that became too strict or too loose along with the
+// code.
+pub fn find_itself(tree: Tree<Int>) -> List<Match> {
+  claim result.size == 1 and result[0].branch() == 0 and result[0].nodes.size == tree.size()
+  claim every part, node in result[0].nodes { node == part }
+
+  all = find(tree, tree, (part, node) => part == node)
+  spec same = List.filled_by(tree.size(), node => node)
+  prove is_match(tree, tree, (part, node) => part == node, same)
+  prove every found in all {
+    every part, node in found.nodes { node == part }
+  } by {
+    ascent_is_bounded(found.nodes, tree.size())
+  }
+
+  all
+}
+
+// Ascending numbers below a limit each leave room for the ones before and after them.
+proof fn ascent_is_bounded(numbers: [Size], limit: Int) {
+  require every i in 1..numbers.size { numbers[i - 1] < numbers[i] }
+  require every number in numbers { number < limit }
+  claim every i, number in numbers { i <= number <= limit - (numbers.size - i) }
 }
 
 // Adding wrappers or unrelated nodes never makes a pattern stop being found. `moved` gives the

@@ -1,6 +1,8 @@
 // Compares the search with a slow model that follows the spec's words: it tries every way to delete
-// nodes from the document, and sees whether the pattern is left.
+// nodes from the document, and sees whether the pattern is left. The plain search, which judges the
+// larger documents, has to agree with it too.
 import treesketch { find }
+import /test/plain
 import ./outline { Line, all_outlines, end_of, outline, tree_of }
 
 fn is_above(lines: [Line], upper: Int, lower: Int) -> Bool { upper < lower < end_of(lines, upper) }
@@ -57,6 +59,12 @@ fn searched(pattern: [Line], document: [Line], matches: fn(u8, u8) -> Bool) -> L
   find(tree_of(pattern), tree_of(document), matches).map(found => found.nodes.map(Int))
 }
 
+fn plainly(pattern: [Line], document: [Line], matches: fn(u8, u8) -> Bool) -> List<List<Int>> {
+  plain.matches(pattern.map(line => line.depth), document.map(line => line.depth), (part, node) => {
+    matches(pattern[part].label, document[node].label)
+  })
+}
+
 test "every small pattern and document of two labels agrees with the model" {
   set_time_limit(120s)
   documents = all_outlines(each(1..=5), 2)
@@ -64,6 +72,7 @@ test "every small pattern and document of two labels agrees with the model" {
     for document in documents {
       expected = model(pattern, document, (part, node) => part == node)
       expect searched(pattern, document, (part, node) => part == node) == expected
+      expect plainly(pattern, document, (part, node) => part == node) == expected
     }
   }
 }
@@ -75,6 +84,7 @@ test "every small pair of shapes agrees with the model, when any node matches" {
     for document in documents {
       expected = model(pattern, document, (_, _) => true)
       expect searched(pattern, document, (_, _) => true) == expected
+      expect plainly(pattern, document, (_, _) => true) == expected
     }
   }
 }
@@ -89,5 +99,7 @@ fn is_allowed(part: u8, node: u8) -> Bool { ((node >> (part % 8)) & 1) == 0 }
 test "generated trees agree with the model" (parts: PatternLines, root: u8, nodes: DocumentLines) {
   pattern = outline(0, parts)
   document = outline(root, nodes)
-  expect searched(pattern, document, is_allowed) == model(pattern, document, is_allowed)
+  expected = model(pattern, document, is_allowed)
+  expect searched(pattern, document, is_allowed) == expected
+  expect plainly(pattern, document, is_allowed) == expected
 }

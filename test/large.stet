@@ -1,27 +1,67 @@
 // Searches documents of millions of nodes, including the shapes that would make a careless search
-// overflow its stack or take quadratic time. It checks each answer, and how long it took.
-import treesketch { Builder, Match, Tree, find }
+// overflow its stack or take quadratic time. It checks every node of every match, and how long the
+// search took.
+import random
+import treesketch { Builder, Tree, find }
+import ./plain
+import ./samples { numbered_tree, random_depths }
 
 const size = 2_000_000
 
 data WrongAnswer { case: Text }
+data WrongCalls { case: Text, calls: Int }
 data TooSlow { case: Text }
 
-fn search(case: Str, pattern: Tree<Char>, document: Tree<Char>, count: Int, last: [Size]) {
+fn check<T>(
+  case: Str,
+  pattern: Tree<T>,
+  document: Tree<T>,
+  matches: fn(T, T) -> Bool,
+  expected: [List<Int>],
+) {
+  var calls = 0
   start = Clock.monotonic()
-  found: List<Match> = find(pattern, document, (part, node) => part == '*' or part == node)
+  found = find(pattern, document, (part, node) => {
+    calls += 1
+    matches(part, node)
+  })
+
   took = Clock.monotonic() - start
 
-  Console.print("{case}: {pattern.size()} parts, {document.size()} nodes, {took.ms()} ms")
-  if found.size != count or (found.last() is some(final) and final.nodes != last) {
-    fail WrongAnswer { case }
-  }
+  Console.print(
+    "{case}: {pattern.size()} parts, {document.size()} nodes, {found.size} found, {took.ms()} ms"
+  )
+  if found.map(one => one.nodes.map(Int)) != expected { fail WrongAnswer { case } }
+  if calls != pattern.size() * document.size() { fail WrongCalls { case, calls } }
 
   // A part takes about 10 ms, so this leaves room for a slow machine, but not for quadratic time.
   if took > 1s * pattern.size() { fail TooSlow { case } }
 }
 
-fn numbers(from: Size, to: Size) -> List<Size> { List.filled_by(to - from, i => Size(from + i)) }
+// In a pattern, * matches any node.
+fn search(case: Str, pattern: Tree<Char>, document: Tree<Char>, expected: [List<Int>]) {
+  check(case, pattern, document, (part, node) => part == '*' or part == node, expected)
+}
+
+// No two branches of this document are alike, and the plain search says what's in them. A part
+// passes on one node in `rarity`.
+fn search_irregular(case: Str, pattern: [Int], rarity: Int) {
+  var rng = random.new(rarity)
+  document = random_depths(edit rng, size, 0.45)
+  passing = List.filled_by(pattern.size, _ => List.filled_by(size, _ => rng.below(rarity) == 0))
+  expected = plain.matches(pattern, document, (part, node) => passing[part][node])
+  if expected.size < 100 { panic("the sample has too few matches to show anything") }
+
+  check(
+    case,
+    numbered_tree(pattern),
+    numbered_tree(document),
+    (part, node) => passing[part][node],
+    expected,
+  )
+}
+
+fn numbers(from: Size, to: Size) -> List<Int> { List.filled_by(to - from, i => from + i) }
 
 // One line of descent, with the given leaves at its foot.
 fn chain(label: Char, length: Size, leaves: Str) -> Tree<Char> {
@@ -41,20 +81,26 @@ fn catalog() -> Tree<Char> {
 
 fn main() {
   offer = Tree('s', [Tree('h'), Tree('p'), Tree('p')])
-  last = size - 9
-  search("a catalog", offer, catalog(), size / 10, [last, last + 2, last + 5, last + 7])
+  offers: List<List<Int>> =
+    List.filled_by(size / 10, i => [10 * i + 1, 10 * i + 3, 10 * i + 6, 10 * i + 8])
+  search("a catalog", offer, catalog(), offers)
+  search_irregular("irregular, with many matches", [0, 1, 2, 1, 1], 2)
+  search_irregular("irregular, with few matches", [0, 1, 2, 2, 1, 2, 3], 12)
 
   // Every node of the chain could be the section, and all are far from the heading.
-  search("deep", offer, chain('s', size, "hpp"), 1, numbers(size - 1, size + 3))
-  search("deep, with no match", offer, chain('s', size, "php"), 0, [])
-  search("wide, with no match", offer, chain('x', 1, "s".repeat(size) + "hpp"), 0, [])
+  search("deep", offer, chain('s', size, "hpp"), [numbers(size - 1, size + 3)])
+  search("deep, with no match", offer, chain('s', size, "php"), [])
+  search("wide, with no match", offer, chain('x', 1, "s".repeat(size) + "hpp"), [])
 
   wide = chain('x', 1, "x".repeat(size))
-  search("a wide pattern of wildcards", chain('*', 1, "*".repeat(99)), wide, 1, numbers(0, 100))
+  search("a wide pattern of wildcards", chain('*', 1, "*".repeat(99)), wide, [numbers(0, 100)])
 
   deep = chain('x', size, "")
-  search("a deep pattern of wildcards", chain('*', 100, ""), deep, 1, numbers(size - 100, size))
+  search("a deep pattern of wildcards", chain('*', 100, ""), deep, [numbers(size - 100, size)])
 
   by_ids = Tree.of(1, id => if id < size { [id + 1] } else { [] })
+  check("a chain of ids", Tree(1, [Tree(size)]), by_ids, (part, node) => part == node, [
+    [0, size - 1],
+  ])
   if by_ids.size() != size or by_ids.end(1) != size { fail WrongAnswer { case: "a chain of ids" } }
 }

@@ -85,6 +85,8 @@ fn Search.choose(self, part: Int, node: Int, edit nodes: [Int]) {
         .filter(lower => @ends[lower] <= limit)
         .min_by(lower => @ends[lower] - 1 - @depths[lower])
       else panic("each place leaves room")
+
+    // allow(may-not-terminate): each call goes one level down the pattern.
     @choose(@children[part][i], best, edit nodes)
     limit = best
   }

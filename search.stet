@@ -33,7 +33,18 @@ pub type Problem {
 
 // Returns a problem in which no part has any candidates yet.
 pub fn Problem.new(pattern: Shape, document: Shape) -> Problem {
-  Problem { pattern, document, candidates: List.filled(pattern.size(), BitSet.new()) }
+  claim result.pattern.size() == pattern.size(), result.document.size() == document.size()
+
+  candidates = List.filled_by(pattern.size(), _ => no_nodes(document))
+  Problem { pattern, document, candidates }
+}
+
+// Returns an empty set with room for each of the document's nodes. One that grew as they were added
+// would keep doubling, and could take twice the memory.
+fn no_nodes(document: Shape) -> BitSet {
+  claim every node: Int { not result.has(node) }
+
+  BitSet.of_words(List.filled(document.size().ceil_div(64), u64(0)))
 }
 
 pub fn Problem.allow(edit self, part: Size, node: Size) {
@@ -155,7 +166,7 @@ fn Problem.spots_of(self, part: Size, spots: [BitSet], edit gaps: [Gap?]) -> Bit
   claim every node: Int { result.has(node) == @is_spot(part, node) }
   claim are_true(gaps, spots), every earlier in 0..=part { gaps[earlier] == (old gaps)[earlier] }
 
-  var found = BitSet.new(), latest: Size? = none, from: Size = 0
+  var found = no_nodes(@document), latest: Size? = none, from: Size = 0
   while @candidates[part].first_from(from) is some(node) {
     decreases @document.size() - from
 

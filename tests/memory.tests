@@ -1,0 +1,22 @@
+// README.md says that a search takes two bits for each pair of a part and a node, and about 128
+// bytes for each part, besides its results. This counts all that it asks for, even if that's freed.
+import sim
+import treesketch { Tree, find }
+import /test/samples { numbered_tree }
+
+fn wide(size: Size) -> Tree<Int> { numbered_tree(List.filled_by(size, node => min(node, 1))) }
+
+test "a search takes two bits of memory for each pair" {
+  parts = each(2, 20)
+
+  // A list that doubles as it grows wastes the most just past a power of two.
+  nodes = each(100, 4096, 4097, 50_000, 65_537)
+  pattern = wide(parts)
+  document = wide(nodes)
+
+  // Every pair passes, and every leaf is a spot for each leaf of the pattern, so no set is sparse.
+  var count = 0
+  bytes = sim.bytes_allocated(() => { count = find(pattern, document, (_, _) => true).size })
+  expect count == 1
+  expect bytes <= parts * nodes * 2 / 8 + parts * 128 + 256
+}

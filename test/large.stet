@@ -3,8 +3,8 @@
 // search took.
 import random
 import treesketch { Builder, Tree, find }
-import ./plain
-import ./samples { numbered_tree, random_depths }
+import ../tests/plain
+import ../tests/samples { numbered_tree, random_depths }
 
 const size = 2_000_000
 

@@ -2,8 +2,8 @@
 // 64 nodes to a word and remembers the gaps between its spots, and only these exercise that.
 import random
 import treesketch { find }
-import /test/plain
-import /test/samples { numbered_tree, random_depths }
+import ./plain
+import ./samples { numbered_tree, random_depths }
 
 // Checks one random pattern and document, and returns the number of matches.
 fn compare(seed: Int) -> Int {

@@ -2,7 +2,7 @@
 // bytes for each part, besides its results. This counts all that it asks for, even if that's freed.
 import sim
 import treesketch { Tree, find }
-import /test/samples { numbered_tree }
+import ./samples { numbered_tree }
 
 fn wide(size: Size) -> Tree<Int> { numbered_tree(List.filled_by(size, node => min(node, 1))) }
 

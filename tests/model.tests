@@ -2,7 +2,7 @@
 // nodes from the document, and sees whether the pattern is left. The plain search, which judges the
 // larger documents, has to agree with it too.
 import treesketch { find }
-import /test/plain
+import ./plain
 import ./outline { Line, all_outlines, end_of, outline, tree_of }
 
 fn is_above(lines: [Line], upper: Int, lower: Int) -> Bool { upper < lower < end_of(lines, upper) }

@@ -1,6 +1,6 @@
 // A plain search for documents that are too large to try every deletion on. It shares no code with
 // the package, and isn't greedy as that is: it lists every place where each part could go, and only
-// then chooses, from right to left. tests/model.tests checks it against the model.
+// then chooses, from right to left. model.tests checks it against the model.
 //
 // A tree is given as the depth of each node, in document order. A search takes time for each pair
 // of a node and one of its ancestors, so it's slow on a deep document.

@@ -92,6 +92,9 @@ fn main() {
   search("deep, with no match", offer, chain('s', size, "php"), [])
   search("wide, with no match", offer, chain('x', 1, "s".repeat(size) + "hpp"), [])
 
+  // A part that fits nowhere has a set of spots that's empty, but as long as the document.
+  search("deep, with no heading", offer, chain('s', size, "pp"), [])
+
   wide = chain('x', 1, "x".repeat(size))
   search("a wide pattern of wildcards", chain('*', 1, "*".repeat(99)), wide, [numbers(0, 100)])
 

@@ -256,6 +256,8 @@ fn Problem.place_parts(self, spots: [BitSet], branch: Size) -> List<Size> {
   spec var waiting: List<Int> = [1]
   for part in 1..@pattern.size() {
     invariant nodes.size == part and free.size == part and waiting.size == part
+
+    // The parts that are placed fit at their nodes, and have the pattern's shape.
     invariant every placed in 0..part { @fits_at(placed, nodes[placed]) }
     invariant @keeps_shape(nodes)
     invariant every placed in 0..part { @is_next_child(placed, waiting[placed], part) }

@@ -75,7 +75,6 @@ pub fn Tree.new(take value: T, take children: List<Tree<T>> = []) -> Tree<T> {
   var shape = Shape.new(), values: List<T> = [value]
   for done, child in take children {
     invariant shape.size() == 1 + total_size((old children)[..done]), values.size == shape.size()
-    invariant identical(values[0], old value)
     invariant every i in 0..done {
       holds_child(shape, values, 1 + total_size((old children)[..i]), (old children)[i])
     }

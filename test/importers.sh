@@ -30,3 +30,71 @@ fn main() {
   }
 }
 END
+
+# Releases a program that searches and reads trees of several types. Standard input has the code
+# that makes `tree`, which is a(b(c) d), from four `values`. What a release checks again depends on
+# which calls share a function, so that code goes in the same one as the search.
+release_maker() {
+  release "$(yes '[0, 2, 3] [1, 3] 1 3 true' | head -n 5)" <<END
+import local/treesketch { Tree, find }
+
+data Element { name: Text, attributes: Map<Text, Text> = Map(), children: List<Element> = [] }
+
+fn report<T: Copy + Equal>(values: [T]) {
+$(cat)
+
+  for found in find(Tree(0, [Tree(2), Tree(3)]), tree, (part, node) => values[part] == node) {
+    children = tree.children(found.branch())
+    wrapper = tree.parent(found.nodes[1]) else panic("only the root has no parent")
+    is_b = tree.value(wrapper) == values[1]
+    Console.print("{found.nodes} {children} {wrapper} {tree.end(wrapper)} {is_b}")
+  }
+}
+
+fn main() {
+  names: List<Text> = ["a", "b", "c", "d"]
+  report([1, 2, 3, 4])
+  report([0.5, 1.5, 2.5, 3.5])
+  report(names)
+  report("a b c d".words().list())
+  report(names.map(name => Element { name }))
+}
+END
+}
+
+release_maker <<'END'
+  tree = Tree(values[0], [Tree(values[1], [Tree(values[2])]), Tree(values[3])])
+END
+
+release_maker <<'END'
+  var builder = treesketch.Builder(values[0])
+  builder.open(values[1])
+  builder.leaf(values[2])
+  builder.close()
+  builder.leaf(values[3])
+  tree = builder.finish()
+END
+
+release_maker <<'END'
+  tree = Tree<T>.of(values[0], value => match values.find(value) {
+    some(0) => [values[1], values[3]]
+    some(1) => [values[2]]
+    else => []
+  })
+END
+
+# No claim covers a closure that edits a variable, uses a port and can fail, as one that reads a
+# database would.
+release_maker <<'END'
+  var calls = 0
+  tree = Tree<T>.of(values[0], _ => {
+    calls += 1
+    Log.line("call {calls}")
+    match calls {
+      1 => [values[1], values[3]]
+      2 => [values[2]]
+      3 | 4 => []
+      else => fail NoAnswer {}
+    }
+  })
+END

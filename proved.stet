@@ -1,5 +1,10 @@
 // This file is only here for its proofs. It has no "pub module" line, so the package's users can't
 // import it.
+
+// This covers the whole package, through the import below. Don't move it to treesketch.stet: a
+// user's release would then have to prove the generic code's guards without the claims, and fail.
+must only panic explicitly
+
 import ./treesketch { Match, Tree, find, is_match }
 
 // The claims of `find` are proved for the tests that it's given. This one looks its answers up in a

@@ -2,8 +2,6 @@
 
 pub module
 
-must only panic explicitly
-
 part proofs/trees
 
 import ./search { Problem }

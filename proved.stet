@@ -5,6 +5,8 @@
 // user's release would then have to prove the generic code's guards without the claims, and fail.
 must only panic explicitly
 
+part proofs/deleting
+
 import ./treesketch { Match, Tree, find, is_match }
 
 // The claims of `find` are proved for the tests that it's given. This one looks its answers up in a
@@ -97,4 +99,48 @@ pub fn reads_back(root: Int, table: Map<Int, List<Int>>, node: Size) -> Bool {
   tree = Tree.of(root, value => table.get(value) else [])
   node >= tree.size()
     or tree.children(node).map(child => tree.value(child)) == (table.get(tree.value(node)) else [])
+}
+
+// The spec asks whether deleting nodes could leave the pattern, and the claims of `find` ask
+// whether some nodes have its ancestry and order. Those are the same question.
+pub proof fn matching_is_deleting(
+  pattern: Tree<Int>,
+  document: Tree<Int>,
+  passing: Set<(Int, Int)>,
+  kept: [Size],
+) {
+  claim is_match(pattern, document, (part, node) => passing.has((part, node)), kept)
+    == (leaves_shape(document, kept, pattern)
+      and every part, node in kept { passing.has((pattern.value(part), document.value(node))) })
+
+  if leaves_shape(document, kept, pattern) { deleting_keeps_ancestry(document, kept, pattern) }
+  if is_match(pattern, document, (part, node) => passing.has((part, node)), kept) {
+    ancestry_gives_parents(document, kept, pattern)
+  }
+}
+
+// Whether deleting all of the document's nodes but these leaves a tree with the pattern's links.
+// The nodes that are kept stay in document order, so `kept[part]` gets the number `part`.
+pub spec fn leaves_shape(document: Tree<Int>, kept: [Size], pattern: Tree<Int>) -> Bool {
+  kept.size == pattern.size() and every part, node in kept {
+    node < document.size()
+      and (every earlier in 0..part { kept[earlier] < node })
+      and parent_after_deleting(document, kept, node)
+        == (if pattern.parent(part) is some(parent) { kept[parent] } else { none })
+  }
+}
+
+// A deleted node's children take its place, so a node moves up until its parent is one that's kept.
+pub spec fn parent_after_deleting(document: Tree<Int>, kept: [Size], node: Size) -> Size? {
+  require node < document.size()
+  decreases node
+
+  // That's the nearest of its ancestors that are kept.
+  claim if result is some(upper) { kept.has(upper) and document.is_above(upper, node) }
+  claim every other in kept {
+    if document.is_above(other, node) { result is some(upper) and other <= upper }
+  }
+
+  parent = try document.parent(node)
+  if kept.has(parent) { parent } else { parent_after_deleting(document, kept, parent) }
 }

@@ -30,3 +30,38 @@ test "an icon doesn't hide an offer" {
   expect offers("<section><h2>Kettle</h2>{icon}<s>$30</s><b>$24</b></section>")
     == "Kettle: was $30, now $24"
 }
+
+// The tags pair up if nothing is left once empty elements have been removed, again and again.
+fn pairs_up(source: Str) -> Bool {
+  var rest = source.replace("<br>", "").replace("<svg/>", "")
+  for _ in 0..source.count("<") { rest = rest.replace("<b></b>", "").replace("<i></i>", "") }
+  rest.is_empty()
+}
+
+fn markup_inside(page: Tree<Node>, parent: Size) -> Text {
+  var markup = ""
+  for child in page.children(parent) {
+    :element(name) = page.value(child) else panic("these pages have no text")
+    inside = markup_inside(page, child)
+    markup.add(match name {
+      "br" if inside.is_empty() => "<br>"
+      "svg" if inside.is_empty() => "<svg/>"
+      else => "<{name}>{inside}</{name}>"
+    })
+  }
+
+  markup
+}
+
+test "a page is nested as it was written, or refused if its tags don't pair up" {
+  var source = ""
+  for _ in 0..each(0..=4) {
+    source.add(each("<b>", "</b>", "<i>", "</i>", "<br>", "<svg/>"))
+  }
+
+  if pairs_up(source) {
+    expect markup_inside(read_page(source), 0) == source
+  } else {
+    expect read_page(source) fails _
+  }
+}

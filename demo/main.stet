@@ -38,14 +38,23 @@ fn is_a(part: Part, node: Node) -> Bool {
   }
 }
 
-// This expects every end tag to be there, and a page in the wild may need a real HTML parser.
+data UnexpectedEndTag { name: Text }
+
+// This fails unless the tags pair up, since a guess could put a price in the wrong section. HTML
+// lets some end tags be left out, so a page in the wild may need a real parser.
 fn read_page(source: Str) -> Tree<Node> {
-  var page = Builder(Node.element("page"))
+  var page = Builder(Node.element("page")), open_names = List<Text>()
   for token in html.tokens(source) {
     match token {
-      :start(tag) if html.is_void(tag.name) => page.leaf(:element(tag.name))
-      :start(tag) => page.open(:element(tag.name))
-      :end(_) => page.close()
+      :start(tag) if tag.is_self_closing or html.is_void(tag.name) => page.leaf(:element(tag.name))
+      :start(tag) => {
+        page.open(:element(tag.name))
+        open_names.push(tag.name)
+      }
+      :end(name) => {
+        if open_names.pop() != name { fail UnexpectedEndTag { name } }
+        page.close()
+      }
       :text(text) if not text.is_blank() => page.leaf(:text(text.trim()))
       :text(_) | :comment(_) => {}
     }

@@ -22,7 +22,8 @@ fn offers(source: Str) -> Text {
 
 test "a section isn't given the prices that come after it" {
   mixer = "<section><h2>Mixer</h2><p>Sold out</section>"
-  expect offers("{mixer}Delivery is <b>$5</b>, or free over <b>$50</b></div>") fails _
+  delivery = "Delivery is <b>$5</b>, or free over <b>$50</b></div>"
+  expect offers(mixer + delivery) fails UnexpectedEndTag { name: "section" }
 }
 
 test "an icon doesn't hide an offer" {

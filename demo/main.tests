@@ -66,3 +66,12 @@ test "a page is nested as it was written, or refused if its tags don't pair up" 
     expect read_page(source) fails _
   }
 }
+
+test "a name or a price isn't cut short" {
+  expect offers("<section><h2>Kettle < 2 l</h2><s>$30</s><b>$24</b></section>")
+    == "Kettle < 2 l: was $30, now $24"
+  expect offers("<section><h2><em>Red</em> kettle</h2><s>$30</s><b>$24</b></section>")
+    == "Red kettle: was $30, now $24"
+  expect offers("<section><h2>Kettle</h2><s>$<!-- -->30</s><b>$<!-- -->24</b></section>")
+    == "Kettle: was $30, now $24"
+}

@@ -75,3 +75,18 @@ test "a name or a price isn't cut short" {
   expect offers("<section><h2>Kettle</h2><s>$<!-- -->30</s><b>$<!-- -->24</b></section>")
     == "Kettle: was $30, now $24"
 }
+
+test "a name is read whole, whichever part of it is wrapped" {
+  name = "A < B & C"
+  from = each(0..=name.size)
+  to = each(from..=name.size)
+  heading = "<h2> {name[..from]}<em>{name[from..to]}</em>{name[to..]} </h2>"
+  expect offers("<section>{heading}<s>$30</s><b>$24</b></section>") == "{name}: was $30, now $24"
+}
+
+test "a price is read whole, wherever a comment splits it" {
+  price = " $1,024.50 "
+  at = each(0..=price.size)
+  expect offers("<section><h2>Oven</h2><s>$2,000</s>{price[..at]}<!-- -->{price[at..]}</section>")
+    == "Oven: was $2,000, now $1,024.50"
+}

@@ -29,12 +29,13 @@ const redesigned_page = """
   </section>
   """
 
+// A price has to be one run of text, so `$24<sup>.99</sup>` would be read as $24.
 fn is_a(part: Part, node: Node) -> Bool {
   match part {
     :section => node is :element(name) and name == "section"
     :heading => node is :element(name) and name is "h1" | "h2" | "h3"
-    :words => node is :text(_)
-    :price => node is :text(text) and text.starts_with("$")
+    :words => node is :text(text) and not text.is_blank()
+    :price => node is :text(text) and text.trim().starts_with("$")
   }
 }
 
@@ -44,7 +45,11 @@ data UnexpectedEndTag { name: Text }
 // lets some end tags be left out, so a page in the wild may need a real parser.
 fn read_page(source: Str) -> Tree<Node> {
   var page = Builder(Node.element("page")), open_names = List<Text>()
+
+  // The text between two tags can come in several tokens, and they make one node.
+  var run = ""
   for token in html.tokens(source) {
+    if token is :start(_) | :end(_) { end_run(edit page, edit run) }
     match token {
       :start(tag) if tag.is_self_closing or html.is_void(tag.name) => page.leaf(:element(tag.name))
       :start(tag) => {
@@ -55,17 +60,27 @@ fn read_page(source: Str) -> Tree<Node> {
         if open_names.pop() != name { fail UnexpectedEndTag { name } }
         page.close()
       }
-      :text(text) if not text.is_blank() => page.leaf(:text(text.trim()))
-      :text(_) | :comment(_) => {}
+      :text(text) => run.add(text)
+      :comment(_) => {}
     }
   }
 
+  end_run(edit page, edit run)
   page.finish()
 }
 
-fn text_of(page: Tree<Node>, node: Size) -> Text {
-  :text(text) = page.value(node) else panic("this part only matches text")
-  text
+fn end_run(edit page: Builder<Node>, edit run: Text) {
+  if not run.is_empty() { page.leaf(:text(replace(edit run, ""))) }
+}
+
+// Returns all of the text in a branch, whatever is wrapped around parts of it.
+fn text_of(page: Tree<Node>, branch: Size) -> Text {
+  var all = ""
+  for node in branch..page.end(branch) {
+    if page.value(node) is :text(text) { all.add(text) }
+  }
+
+  all.trim()
 }
 
 fn print_offers(source: Str) {
@@ -74,7 +89,7 @@ fn print_offers(source: Str) {
 
   page = read_page(source)
   for found in find(offer, page, is_a) {
-    [_, _, name, was, now] = found.nodes else panic("a match has a node for each part")
+    [_, name, _, was, now] = found.nodes else panic("a match has a node for each part")
     Console.print("  {text_of(page, name)}: was {text_of(page, was)}, now {text_of(page, now)}")
   }
 }

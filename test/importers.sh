@@ -98,3 +98,28 @@ release_maker <<'END'
     }
   })
 END
+
+# A user can have the package's rules proved for their own types and test, as README.md says.
+release '["$24"]' <<'END'
+import local/treesketch { Match, Tree, find, is_match }
+
+data Word { text: Text, size: Int }
+
+fn is_large(least: Int, word: Word) -> Bool { word.size >= least }
+
+fn large_words(pattern: Tree<Int>, page: Tree<Word>) -> List<Match> {
+  claim never panics
+  claim terminates
+  claim every found in result { is_match(pattern, page, is_large, found.nodes) }
+  claim every nodes: List<Size> {
+    if is_match(pattern, page, is_large, nodes) { not result.is_empty() }
+  }
+
+  find(pattern, page, is_large)
+}
+
+fn main() {
+  page = Tree(Word { text: "Now", size: 9 }, [Tree(Word { text: "$24", size: 14 })])
+  Console.print("{large_words(Tree(12), page).map(found => page.value(found.branch()).text)}")
+}
+END

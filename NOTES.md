@@ -10,6 +10,10 @@
   contains the pattern and has no smaller branch inside it that does, whatever its distance from
   the root. A section that holds one match, and also a subsection with another, gives only the
   subsection's.
+- **Should `Tree.of` protect against data that isn't a tree?** It doesn't. It runs out of memory on
+  a cycle, and a node that's reached twice becomes two nodes, so 25 ids that each list the next one
+  twice make 33 million. A caller with untrusted links has to count its calls of `children_of`, and
+  fail. The alternative is an option that limits the number of nodes.
 
 ## Rules that must always hold
 1. Every part of my pattern gets a node of its own, and that node passed my test.
@@ -23,7 +27,5 @@
 ## Other rules
 - A tree always has exactly one root, so there's no empty pattern or document. To search several
   trees at once, put them under a root of your own, which the test is asked about too.
-- `Tree.of` doesn't look for cycles, and runs out of memory on one. A node that's reached twice
-  becomes two nodes.
 - A `Builder.close` that fails changes nothing. The root is only closed by `finish`.
 - Two trees are `==` if they have the same shape and equal values.

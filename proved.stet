@@ -113,10 +113,8 @@ pub proof fn matching_is_deleting(
     == (leaves_shape(document, kept, pattern)
       and every part, node in kept { passing.has((pattern.value(part), document.value(node))) })
 
+  // Only this direction needs an induction, up the chain of parents.
   if leaves_shape(document, kept, pattern) { deleting_keeps_ancestry(document, kept, pattern) }
-  if is_match(pattern, document, (part, node) => passing.has((part, node)), kept) {
-    ancestry_gives_parents(document, kept, pattern)
-  }
 }
 
 // Whether deleting all of the document's nodes but these leaves a tree with the pattern's links.

@@ -22,8 +22,3 @@ proof fn keeps_ancestors(document: Tree<Int>, kept: [Size], pattern: Tree<Int>, 
 
   if pattern.parent(part) is some(parent) { keeps_ancestors(document, kept, pattern, parent) }
 }
-
-proof fn ancestry_gives_parents(document: Tree<Int>, kept: [Size], pattern: Tree<Int>) {
-  require is_match(pattern, document, (_, _) => true, kept)
-  claim leaves_shape(document, kept, pattern)
-}

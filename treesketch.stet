@@ -2,8 +2,9 @@
 
 pub module
 
-part proofs/trees
+part patterns, proofs/trees
 
+import ./marks { Role }
 import ./search { Problem }
 import ./shape { Draft, Shape }
 

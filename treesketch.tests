@@ -1,0 +1,30 @@
+import ./tests/notation { sketch }
+
+test "parts and groups are numbered as they're written" {
+  pattern = sketch("s([h p*]+ d(k)?)")
+  expect List.filled_by(pattern.size(), part => pattern.value(part)) == [
+    :part(:one, 's'),
+    :group(:repeated),
+    :part(:one, 'h'),
+    :part(:any_number, 'p'),
+    :part(:optional, 'd'),
+    :part(:one, 'k'),
+  ]
+  expect pattern.children(0) == [1, 4] and pattern.children(1) == [2, 3]
+}
+
+test "a root that's marked or is a group is refused" {
+  expect checked_roles(sketch(each("s(h)+", "s?", "s(h)*"))) fails :root_is_marked
+  expect checked_roles(sketch(each("[h p]", "[h]+"))) fails :root_is_group
+}
+
+test "a group with no required member is refused" {
+  expect checked_roles(
+    sketch(each("s([h? p*]+)", "s([])", "s([[h]?])", "s([d(h)*])"))
+  ) fails :no_required_member(1)
+  expect checked_roles(sketch("s(d([h [p?]])? [])")) fails :no_required_member(4)
+}
+
+test "a group's required member may repeat, or be a group" {
+  _ = checked_roles(sketch(each("s([h? p+]*)", "s([[h]])", "s([p? [h]+]?)")))
+}

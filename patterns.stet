@@ -72,3 +72,21 @@ fn checked_roles<T>(pattern: Pattern<T>) -> List<Role> fails BadPattern {
 
   roles
 }
+
+// Checks the pattern, and then asks the test about each pair of a part and a node.
+fn problem_of<Part, Node, E>(
+  pattern: Pattern<Part>,
+  document: Tree<Node>,
+  matches: fn(Part, Node) -> Bool fails E,
+) -> Problem fails BadPattern | E {
+  var problem = Problem(pattern.shape, checked_roles(pattern), document.shape)
+  for node in 0..document.size() {
+    for part in 0..pattern.size() {
+      if pattern.value(part) is :part(_, value) and matches(value, document.value(node)) {
+        problem.allow(part, node)
+      }
+    }
+  }
+
+  problem
+}

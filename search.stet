@@ -5,10 +5,15 @@
 // place is always one of the part's *spots*: a node where the part fits with all of its
 // descendants, and which has no other such node below it. So the search finds each part's spots
 // from those of its children, and never has to backtrack. The root's spots are the answer.
+//
+// If the pattern has marks or groups, only a part's *core* has to fit. That leaves out whatever is
+// optional below the part, has one copy of whatever repeats, and puts each group's members in its
+// place.
 
 part proofs/search
 
 import bitset { BitSet }
+import ./marks { Role }
 import ./shape { Shape }
 
 // One place where a pattern was found. `nodes[part]` is the document's node for that node of the
@@ -21,10 +26,11 @@ pub fn Match.branch(self) -> Size { @nodes[0] }
 // `candidates[part]` has the nodes that passed the user's test for that part.
 pub type Problem {
   pub readonly pattern: read Shape,
+  pub readonly roles: List<Role>,
   pub readonly document: read Shape,
   pub readonly candidates: List<BitSet>,
 }
-  claim @candidates.size == @pattern.size()
+  claim @candidates.size == @pattern.size() and @roles.size == @pattern.size()
   claim every part in 0..@candidates.size {
     every node: Int {
       if @candidates[part].has(node) { 0 <= node < @document.size() }
@@ -32,11 +38,12 @@ pub type Problem {
   }
 
 // Returns a problem in which no part has any candidates yet.
-pub fn Problem.new(pattern: Shape, document: Shape) -> Problem {
+pub fn Problem.new(pattern: Shape, take roles: List<Role>, document: Shape) -> Problem {
+  require roles.size == pattern.size()
   claim result.pattern.size() == pattern.size(), result.document.size() == document.size()
 
   candidates = List.filled_by(pattern.size(), _ => no_nodes(document))
-  Problem { pattern, document, candidates }
+  Problem { pattern, roles, document, candidates }
 }
 
 // Returns an empty set with room for each of the document's nodes. One that grew as they were added
@@ -143,7 +150,7 @@ pub fn Problem.solve(self) -> List<Match> {
 }
 
 // Returns each part's spots.
-fn Problem.all_spots(self) -> List<BitSet> {
+pub fn Problem.all_spots(self) -> List<BitSet> {
   claim @has_spots(result, 0)
 
   var spots = List.filled(@pattern.size(), BitSet.new())
@@ -194,7 +201,7 @@ fn Problem.spots_of(self, part: Size, spots: [BitSet], edit gaps: [Gap?]) -> Bit
   found
 }
 
-// Whether the part's children fit below the node, side by side and in order.
+// Whether the children in the part's core fit below the node, side by side and in order.
 fn Problem.children_fit(self, part: Size, node: Size, spots: [BitSet], edit gaps: [Gap?]) -> Bool {
   proved require part < @pattern.size(), node < @document.size()
   proved require @has_spots(spots, part + 1), are_true(gaps, spots)
@@ -208,6 +215,17 @@ fn Problem.children_fit(self, part: Size, node: Size, spots: [BitSet], edit gaps
     invariant every earlier in 0..=part { gaps[earlier] == (old gaps)[earlier] }
     invariant @fit_between(part + 1, @pattern.ends[part], node + 1, @document.ends[node])
       == @fit_between(child, @pattern.ends[part], from, @document.ends[node])
+
+    if not @roles[child].mark.is_required {
+      child = @pattern.ends[child]
+      continue
+    }
+
+    // A group's members come right after it, and end where it does.
+    if @roles[child].is_group {
+      child += 1
+      continue
+    }
 
     next = next_spot(spots[child], from, edit gaps[child])
     proof first_spot_is_best(

@@ -42,7 +42,7 @@ pub fn find<Part, Node, E>(
     }
   }
 
-  var problem = Problem(pattern.shape, document.shape)
+  var problem = Problem(pattern.shape, List.filled(pattern.size(), Role {}), document.shape)
   for node in 0..document.size() {
     for part in 0..pattern.size() {
       invariant has_answers(problem, pattern, document, matches, node, part)

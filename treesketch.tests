@@ -1,4 +1,4 @@
-import ./tests/notation { sketch }
+import ./tests/notation { sketch, tree }
 
 test "parts and groups are numbered as they're written" {
   pattern = sketch("s([h p*]+ d(k)?)")
@@ -27,4 +27,16 @@ test "a group with no required member is refused" {
 
 test "a group's required member may repeat, or be a group" {
   _ = checked_roles(sketch(each("s([h? p+]*)", "s([[h]])", "s([p? [h]+]?)")))
+}
+
+fn spots(pattern: Str, document: Str) -> List<List<Size>> {
+  parts = sketch(pattern)
+  nodes = tree(document)
+  problem_of(parts, nodes, (part, node) => part == node).all_spots().map(set => set.list())
+}
+
+test "a part's spots are where its own core fits" {
+  expect spots("s(h p?)", "s(s(h) p)") == [[1], [2], [3]]
+  expect spots("s(d(h+ p?)*)", "s(d(p) d(h))") == [[0], [3], [4], [2]]
+  expect spots("s([h [k p]? p]+)", "x(s(p h) s(h p))") == [[4], [], [3, 5], [], [], [2, 6], [2, 6]]
 }

@@ -2,13 +2,17 @@
 
 part of search
 
-// Whether the siblings from `part` up to `stop` fit, with their descendants, in the branches that
-// lie within from..to. It tries every node for every part.
+// Whether the cores of the required siblings from `part` up to `stop` fit in the branches that lie
+// within from..to. It tries every node for every part.
 spec fn Problem.fit_between(self, part: Int, stop: Int, from: Int, to: Int) -> Bool {
   require 0 <= part, stop <= @pattern.size(), 0 <= from, to <= @document.size()
   decreases max(@pattern.size() - part, 0)
 
-  part >= stop or any node in from..to {
+  if part >= stop { return true }
+  if not @roles[part].mark.is_required { return @fit_between(@pattern.ends[part], stop, from, to) }
+  if @roles[part].is_group { return @fit_between(part + 1, stop, from, to) }
+
+  any node in from..to {
     @candidates[part].has(node)
       and @document.ends[node] <= to
       and @fit_between(part + 1, @pattern.ends[part], node + 1, @document.ends[node])
@@ -33,7 +37,7 @@ spec fn Problem.is_spot(self, part: Int, node: Int) -> Bool {
 }
 
 // Whether `spots` is right for the parts from `first` on.
-spec fn Problem.has_spots(self, spots: [BitSet], first: Int) -> Bool {
+pub spec fn Problem.has_spots(self, spots: [BitSet], first: Int) -> Bool {
   require 0 <= first
 
   spots.size == @pattern.size() and every part in first..spots.size {

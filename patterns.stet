@@ -50,6 +50,62 @@ BadPattern is Shown {
   }
 }
 
+// Like `find`, for a pattern with marks and groups. It returns the root's copy for each of the
+// smallest branches that contain the pattern's core, in document order. The core leaves out all
+// that's optional, has one copy of all that repeats, and puts each group's members in its place.
+//
+// From left to right, a copy's children each get as many copies as their marks allow, while there's
+// room for all that's required or already counted. A group's copies are counted before its members.
+//
+// `matches(part, node)` is called once for each pair, and never for a group. If it fails, then so
+// does the search.
+pub fn find_copies<Part, Node, E>(
+  pattern: Pattern<Part>,
+  document: Tree<Node>,
+  matches: fn(Part, Node) -> Bool fails E,
+) -> List<Occurrence> fails BadPattern | E {
+  problem = problem_of(pattern, document, matches)
+  shape = Frozen.of(pattern.shape)
+  var roots = List<Occurrence>()
+  for copies in take all_copies(problem) {
+    roots.push(Occurrence { pattern: shape, all: Frozen.of(copies), at: 0 })
+  }
+
+  roots
+}
+
+// One copy of a part or a group. It shares the rest of its result, so it's cheap to pass and keep.
+pub type Occurrence { pattern: Frozen<Shape>, all: Frozen<Copies>, at: Size }
+
+// Returns the document's node for this copy, or none for a group's.
+pub fn Occurrence.node(self) -> Size? { @all.nodes[@at] }
+
+// Returns the root of the branch that this copy is in, which is the node of the pattern's root.
+pub fn Occurrence.branch(self) -> Size { @all.nodes[0] else panic("the root isn't a group") }
+
+// Returns this copy's own copies of one of its children or members, in document order. `child` is
+// that part's number in the pattern. Any other number panics, so that it isn't taken for a part
+// that's absent.
+pub fn Occurrence.copies(self, child: Size) -> List<Occurrence> {
+  require @has_child(child)
+
+  // The copies inside this one come child by child, and a part's descendants are numbered before
+  // its next sibling. So there's no need to walk past the copies of the earlier children.
+  end = @all.shape.ends[@at]
+  var at = @at + 1 + @all.parts[@at + 1..end].partition_point(part => part < child)
+  var copies = List<Occurrence>()
+  while at < end and @all.parts[at] == child {
+    copies.push(Occurrence { ..self, at })
+    at = @all.shape.ends[at]
+  }
+
+  copies
+}
+
+fn Occurrence.has_child(self, child: Size) -> Bool {
+  0 < child < @pattern.value.size() and @pattern.parents[child] == @all.parts[@at]
+}
+
 fn Piece.role(self) -> Role {
   match self {
     :part(mark, _) => Role { mark, is_group: false }

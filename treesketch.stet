@@ -6,6 +6,7 @@ part patterns, proofs/trees
 
 import ./marks { Role }
 import ./search { Problem }
+import ./settle { Copies, all_copies }
 import ./shape { Draft, Shape }
 
 // One place where a pattern was found. `nodes[part]` is the document's node for that part of the

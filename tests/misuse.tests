@@ -1,8 +1,8 @@
 // A number that isn't one of a tree's nodes panics, and never gets an answer.
 import sim
 import tasks
-import treesketch { Tree }
-import ./notation { tree }
+import treesketch { Tree, find_copies }
+import ./notation { sketch, tree }
 
 type Reader = value | parent | children | end
 
@@ -29,4 +29,19 @@ test "a number that isn't one of a tree's nodes panics" {
     reason: :panic,
     ..,
   }
+}
+
+test "asking a copy for a part that isn't its child panics" {
+  roots = find_copies(sketch("s([h(k?) p?]+ d?)"), tree("s(h(k))"), (part, node) => part == node)
+  offer = roots[0].copies(1)[0]
+  expect offer.copies(2).size == 1 and offer.copies(4).is_empty()
+
+  other = each(-1, 0, 1, 3, 5, 6, Int.max_value())
+  sim.allow_panics(2)
+  expect tasks.isolated(() => offer.copies(other).size) fails tasks.StopReport {
+    reason: :panic,
+    ..,
+  }
+
+  expect tasks.isolated(() => roots[0].copies(0).size) fails tasks.StopReport { reason: :panic, .. }
 }

@@ -1,0 +1,109 @@
+import treesketch { BadPattern, Occurrence, Pattern, find_copies }
+import ./notation { sketch, tree }
+
+// Writes each result as its pattern would be written, with a label and a node for each copy.
+fn found(pattern: Str, document: Str) -> List<Text> {
+  parts = sketch(pattern)
+  find_copies(parts, tree(document), (part, node) => part == node)
+    .map(root => written(parts, 0, root))
+}
+
+fn written(pattern: Pattern<Char>, part: Size, occurrence: Occurrence) -> Text {
+  inside = pattern.children(part)
+    .flat_map(child => occurrence.copies(child).map(inner => written(pattern, child, inner)))
+    .join(" ")
+  :part(_, label) = pattern.value(part) else {
+    expect occurrence.node() is none
+    return "[{inside}]"
+  }
+
+  node = occurrence.node() else panic("a part has a node")
+  if inside.is_empty() { "{label}{node}" } else { "{label}{node}({inside})" }
+}
+
+test "an optional part leaves room" {
+  expect found("s(h p? p)", "b(s(h p p) s(h p) s(h))") == ["s1(h2 p3 p4)", "s5(h6 p7)"]
+
+  roots = find_copies(sketch("s(h p? p)"), tree("b(s(h p p) s(h p) s(h))"), (a, b) => a == b)
+  expect roots.map(root => root.branch()) == [1, 5]
+  expect roots.map(root => root.copies(2).map(price => price.node())) == [[3], []]
+  expect roots.map(root => root.copies(3).map(price => price.node())) == [[4], [7]]
+  expect roots[1].copies(3)[0].branch() == 5
+}
+
+test "a repeated part leaves room, and its copies stay side by side" {
+  expect found("s(h p+ p)", "s(h p d(p p) p)") == ["s0(h1 p2 p4 p5 p6)"]
+  expect found("s(p*)", "s(p(p) p)") == ["s0(p2 p3)"]
+
+  roots = find_copies(sketch("s(h p+ p)"), tree("s(h p d(p p) p)"), (a, b) => a == b)
+  expect roots[0].copies(2).map(price => price.node()) == [2, 4, 5]
+}
+
+test "repeats nest" {
+  expect found("t(r(c+)+)", "t(r(c c) r d(r(c)))") == ["t0(r1(c2 c3) r6(c7))"]
+}
+
+test "a flat page is split into records" {
+  expect found("s([h p*]+)", "s(h p p h d(h p) p)") == ["s0([h1 p2 p3] [h4] [h6 p7 p8])"]
+}
+
+test "groups nest" {
+  expect found("s([h [k p*]*]+)", "s(h k p k h p k p)") == ["s0([h1 [k2 p3] [k4]] [h5 [k7 p8]])"]
+}
+
+test "the left goes first, and a group is whole or absent" {
+  expect found("s(a? b?)", "s(b a)") == ["s0(a2)"]
+  expect found("s(h [a b]?)", "s(h a)") == ["s0(h1)"]
+}
+
+test "a group's copies are counted before its members, and those before what's to its right" {
+  expect found("s([p+]+)", "s(p p p)") == ["s0([p1] [p2] [p3])"]
+  expect found("s([h p*]+ k?)", "s(h p h k p)") == ["s0([h1 p2] [h3 p5])"]
+  expect found("s([k? h]+)", "s(h k h)") == ["s0([h1] [k2 h3])"]
+  expect found("s([k? h]?)", "s(h k h)") == ["s0([k2 h3])"]
+}
+
+test "the core chooses" {
+  expect found("s(h p?)", "s(s(h) p)") == ["s1(h2)"]
+  expect found("s(d(h p?))", "s(d(h) d(h p))") == ["s0(d1(h2))"]
+  expect found("s(h p+)", "s(h)").is_empty()
+}
+
+test "a refusal says why, and comes before the test is called" {
+  (pattern, reason) = each(
+    ("s(h)+", "root is optional or repeated"),
+    ("[h p]", "root is a group"),
+    ("s([h? p*]+)", "part 1 of the pattern is a group with no required member"),
+    ("s([])", "part 1 of the pattern is a group with no required member"),
+  )
+
+  _ = find_copies(
+    sketch(pattern),
+    tree("s(h p)"),
+    (_, _) => panic("it was called"),
+  ) catch BadPattern(e) {
+    expect "{e}".contains(reason)
+    return
+  }
+
+  panic("the pattern was accepted")
+}
+
+test "the test is called once for each node and each part as written, and never for a group" {
+  var pairs = List<Text>()
+  _ = find_copies(sketch("a([b c*]+)"), tree("x(y z)"), (part, node) => {
+    pairs.push("{part}{node}")
+    true
+  })
+
+  expect pairs.sorted() == ["ax", "ay", "az", "bx", "by", "bz", "cx", "cy", "cz"]
+}
+
+data Unreadable { node: Char }
+
+test "a test's failure is passed on, even from an optional part" {
+  expect find_copies(sketch("a(b?)"), tree("a(x y)"), (part, node) => {
+    if part == 'b' and node == 'y' { fail Unreadable { node } }
+    part == node
+  }) fails Unreadable { node: 'y' }
+}

@@ -27,6 +27,7 @@ pub fn sketch(text: Str) -> Pattern<Char> {
 }
 
 fn read_sketch(edit rest: List<Char>) -> Pattern<Char> {
+  if rest.is_empty() { panic("a label is missing") }
   label = if rest.last() == '[' { none } else { rest.pop() }
   var children = List<Pattern<Char>>()
   if skip(edit rest, '(') or skip(edit rest, '[') {

@@ -1,0 +1,153 @@
+// Collects copies from documents of millions of nodes, including the shapes that would make a
+// careless search overflow its stack or take quadratic time. It checks the number of copies of each
+// part, each copy's node, and how long it took to find and read them.
+import treesketch {
+  Builder, Occurrence, Pattern, Piece, Tree, any_number, find_copies, group, one, optional,
+  repeated,
+}
+
+const records = 500_000
+
+data WrongAnswer { case: Text, part: Int }
+data WrongCalls { case: Text, calls: Int }
+data TooSlow { case: Text }
+
+// A part has this many copies in all, spread evenly over its parent's. They're `step` nodes apart.
+data Expected { count: Size, first: Size? = none, step: Size = 0 }
+
+fn spaced(first: Size, step: Size) -> Expected { Expected { count: records, first, step } }
+fn only(node: Size) -> Expected { Expected { count: 1, first: node } }
+
+const absent = Expected { count: 0 }
+const each_record = Expected { count: records }
+
+fn check(case: Str, pattern: Pattern<Char>, document: Tree<Char>, expected: [Expected]) {
+  var calls = 0
+  start = Clock.monotonic()
+  var copies = List.filled(pattern.size(), List<Occurrence>())
+  copies[0] = find_copies(pattern, document, (part, node) => {
+    calls += 1
+    part == node
+  })
+
+  var tested_parts = 0
+  for part, wanted in expected {
+    if pattern.value(part) is :part(_, _) { tested_parts += 1 }
+    if pattern.parent(part) is some(parent) {
+      lists = copies[parent].map(outer => outer.copies(part))
+      if lists.any(list => list.size * lists.size != wanted.count) {
+        fail WrongAnswer { case, part }
+      }
+
+      copies[part] = lists.flat_map(list => list)
+    }
+
+    nodes = List.filled_by(wanted.count, i => wanted.first.map(first => first + i * wanted.step))
+    if copies[part].map(inner => inner.node().map(Int)) != nodes { fail WrongAnswer { case, part } }
+  }
+
+  if calls != tested_parts * document.size() { fail WrongCalls { case, calls } }
+  report(case, Clock.monotonic() - start)
+}
+
+fn report(case: Str, took: Duration) {
+  Console.print("{case}: {took.ms()} ms")
+  if took > 10s { fail TooSlow { case } }
+}
+
+fn section(leaves: Str) -> Tree<Char> {
+  var builder = Builder('s')
+  for leaf in leaves.chars { builder.leaf(leaf) }
+  builder.finish()
+}
+
+// Each value is inside the one before it.
+fn nested<T: Copy>(values: [T]) -> Tree<T> {
+  var builder = Builder(values[0])
+  for value in values[1..] { builder.open(value) }
+  while builder.current() != 0 { builder.close() }
+  builder.finish()
+}
+
+fn flat_page() {
+  case = "a flat page"
+  pattern = one('s', [group(:repeated, [one('h'), any_number('p')])])
+  page = section("hpp".repeat(records))
+  start = Clock.monotonic()
+  [root] = find_copies(pattern, page, (part, node) => part == node)
+    else fail WrongAnswer { case, part: 0 }
+  offers = root.copies(1)
+  if root.branch() != 0 or offers.size != records { fail WrongAnswer { case, part: 1 } }
+  for i, offer in offers {
+    if offer.copies(2).map(h => h.node()) != [3 * i + 1] { fail WrongAnswer { case, part: 2 } }
+    if offer.copies(3).map(p => p.node()) != [3 * i + 2, 3 * i + 3] {
+      fail WrongAnswer { case, part: 3 }
+    }
+  }
+
+  report(case, Clock.monotonic() - start)
+}
+
+// Reading one child mustn't walk through the copies of the others.
+fn footer_of_each_price() {
+  case = "a footer that's read for each price"
+  page = section("p".repeat(records) + "f")
+  start = Clock.monotonic()
+  roots = find_copies(one('s', [repeated('p'), one('f')]), page, (part, node) => part == node)
+  if roots[0].copies(1).count(_ => roots[0].copies(2)[0].node() == records + 1) != records {
+    fail WrongAnswer { case, part: 2 }
+  }
+
+  report(case, Clock.monotonic() - start)
+}
+
+fn main() {
+  flat_page()
+  footer_of_each_price()
+
+  // Each record looks for a part whose only spots are far away, at both ends of the page.
+  check(
+    "a rare optional part",
+    one('s', [one('a'), group(:repeated, [one('h'), optional('k')]), one('z')]),
+    section("ka" + "hxxxxxxx".repeat(records) + "zk"),
+    [only(0), only(2), each_record, spaced(3, 8), absent, only(8 * records + 3)],
+  )
+
+  check(
+    "a group that's never whole",
+    one('s', [group(:repeated, [one('h'), group(:any_number, [one('k'), one('p')])])]),
+    section("hppp".repeat(records)),
+    [only(0), each_record, spaced(1, 4), absent, absent, absent],
+  )
+
+  check(
+    "many branches",
+    one('s', [one('h'), optional('k'), repeated('p')]),
+    Tree('x', List.filled(records, section("hxp"))),
+    [spaced(1, 4), spaced(2, 4), absent, spaced(4, 4)],
+  )
+
+  check(
+    "a deep document",
+    one('s', [any_number('p')]),
+    nested(("s" + "p".repeat(4 * records)).char_list()),
+    [only(0), only(4 * records)],
+  )
+
+  root: List<Piece<Char>> = [:part(:one, 's')]
+  check(
+    "deeply nested parts",
+    nested(root + List.filled<Piece<Char>>(5000, :part(:repeated, 's'))),
+    nested(List.filled(5001, 's')),
+    List.filled_by(5001, only),
+  )
+
+  check(
+    "deeply nested groups",
+    nested(root + List.filled<Piece<Char>>(records, :group(:repeated)) + [:part(:one, 'p')]),
+    section("ppp"),
+    [only(0)]
+      + List.filled(records, Expected { count: 3 })
+      + [Expected { count: 3, first: 1, step: 1 }],
+  )
+}

@@ -9,3 +9,5 @@ pub table Mark | is_required: Bool | repeats: Bool {
 
 // A group counts as a part here, whose children are its members.
 pub data Role { mark: Mark = :one, is_group: Bool = false }
+
+pub spec fn Role.is_in_core(self) -> Bool { @mark.is_required and not @is_group }

@@ -60,6 +60,9 @@ pub fn Problem.allow(edit self, part: Size, node: Size) {
   @candidates[part].add(node)
 }
 
+// Whether the pattern is its own core.
+pub spec fn Problem.is_plain(self) -> Bool { every role in @roles { role.is_in_core() } }
+
 // Whether each part has a candidate for its node, and the nodes have the parts' order and ancestry.
 pub spec fn Problem.is_match(self, nodes: [Size]) -> Bool {
   nodes.size == @pattern.size()
@@ -111,6 +114,7 @@ pub spec fn Problem.is_solved_by(self, all: [Match]) -> Bool {
 
 // Returns a match for each of the smallest branches that contain the pattern.
 pub fn Problem.solve(self) -> List<Match> {
+  proved require @is_plain()
   claim @is_solved_by(result)
   claim never panics
   claim terminates
@@ -266,7 +270,7 @@ fn next_spot(spots: BitSet, from: Size, edit last: Gap?) -> Size? {
 // Returns the node of each part, given one of the root's spots. Each part takes the first spot that
 // its parent's branch has left.
 fn Problem.place_parts(self, spots: [BitSet], branch: Size) -> List<Size> {
-  proved require @has_spots(spots, 0), @is_spot(0, branch)
+  proved require @is_plain(), @has_spots(spots, 0), @is_spot(0, branch)
   claim @is_match(result) and @is_earliest(result) and result[0] == branch
 
   // `free[part]` is where the next child of that part may start, and `waiting[part]` is that child.

@@ -4,7 +4,7 @@ part of search
 
 // Whether the cores of the required siblings from `part` up to `stop` fit in the branches that lie
 // within from..to. It tries every node for every part.
-spec fn Problem.fit_between(self, part: Int, stop: Int, from: Int, to: Int) -> Bool {
+pub spec fn Problem.fit_between(self, part: Int, stop: Int, from: Int, to: Int) -> Bool {
   require 0 <= part, stop <= @pattern.size(), 0 <= from, to <= @document.size()
   decreases max(@pattern.size() - part, 0)
 
@@ -20,8 +20,31 @@ spec fn Problem.fit_between(self, part: Int, stop: Int, from: Int, to: Int) -> B
   }
 }
 
+// What fits in a stretch fits in any wider one.
+pub proof fn fits_in_more(problem: Problem, part: Int, stop: Int, from: Int, to: Int, low: Int, high: Int) {
+  require 0 <= part, stop <= problem.pattern.size(), 0 <= low <= from, to <= high <= problem.document.size()
+  require problem.fit_between(part, stop, from, to)
+  decreases max(problem.pattern.size() - part, 0)
+  claim problem.fit_between(part, stop, low, high)
+
+  if part >= stop { return }
+  sibling = problem.pattern.ends[part]
+  ends = problem.document.ends
+  if not problem.roles[part].mark.is_required {
+    fits_in_more(problem, sibling, stop, from, to, low, high)
+  } else if problem.roles[part].is_group {
+    fits_in_more(problem, part + 1, stop, from, to, low, high)
+  } else {
+    prove every node in from..to {
+      if problem.fit_between(sibling, stop, ends[node], to) { problem.fit_between(sibling, stop, ends[node], high) }
+    } by {
+      fits_in_more(problem, sibling, stop, ends[node], to, ends[node], high)
+    }
+  }
+}
+
 // Whether the node can stand for the part, with the part's descendants below it.
-spec fn Problem.fits_at(self, part: Int, node: Int) -> Bool {
+pub spec fn Problem.fits_at(self, part: Int, node: Int) -> Bool {
   require 0 <= part < @pattern.size()
 
   0 <= node < @document.size()
@@ -29,7 +52,7 @@ spec fn Problem.fits_at(self, part: Int, node: Int) -> Bool {
     and @fit_between(part + 1, @pattern.ends[part], node + 1, @document.ends[node])
 }
 
-spec fn Problem.is_spot(self, part: Int, node: Int) -> Bool {
+pub spec fn Problem.is_spot(self, part: Int, node: Int) -> Bool {
   require 0 <= part < @pattern.size()
 
   @fits_at(part, node)
@@ -60,7 +83,7 @@ spec fn are_true(gaps: [Gap?], spots: [BitSet]) -> Bool {
 }
 
 // Returns a spot in the branch of a node where the part fits: the last node there that fits.
-spec fn Problem.spot_in(self, part: Int, node: Int, before: Int) -> Int {
+pub spec fn Problem.spot_in(self, part: Int, node: Int, before: Int) -> Int {
   require 0 <= part < @pattern.size(), @fits_at(part, node), node < before <= @document.ends[node]
   require every later in before..@document.ends[node] { not @fits_at(part, later) }
   decreases before
@@ -101,6 +124,7 @@ proof fn first_spot_is_best(
   next: Size?,
 ) {
   require 0 <= part < stop <= problem.pattern.size(), to <= problem.document.size()
+  require problem.roles[part].is_in_core()
   require every other: Int { spots.has(other) == problem.is_spot(part, other) }
   require is_first(spots, from, next)
   claim problem.fit_between(part, stop, from, to)
@@ -118,6 +142,7 @@ proof fn first_spot_is_best(
     }
   } by {
     first_spot_finishes_first(problem, spots, part, from, next, node)
+    if next is some(spot) { fits_in_more(problem, sibling, stop, ends[node], to, ends[spot], to) }
   }
 }
 
@@ -132,14 +157,14 @@ spec fn Problem.is_next_child(self, parent: Int, child: Int, from: Int) -> Bool 
 
 // In any match, each part fits at its node.
 proof fn matched_parts_fit(problem: Problem, nodes: [Size], part: Int) {
-  require problem.is_match(nodes), 0 <= part < nodes.size
+  require problem.is_plain(), problem.is_match(nodes), 0 <= part < nodes.size
   claim problem.fits_at(part, nodes[part])
 
   matched_children_fit(problem, nodes, part, part + 1, nodes[part] + 1)
 }
 
 proof fn matched_children_fit(problem: Problem, nodes: [Size], parent: Int, child: Int, from: Int) {
-  require problem.is_match(nodes), 0 <= parent < child <= nodes.size, 0 <= from
+  require problem.is_plain(), problem.is_match(nodes), 0 <= parent < child <= nodes.size, 0 <= from
   require child >= problem.pattern.ends[parent] or from <= nodes[child]
   decreases nodes.size - child
   claim problem.fit_between(

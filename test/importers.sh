@@ -123,3 +123,57 @@ fn main() {
   Console.print("{large_words(Tree(12), page).map(found => page.value(found.branch()).text)}")
 }
 END
+
+# A pattern with marks and groups is written out for several types, and is also made by a Builder
+# and by Tree.of. One of the tests edits a variable, uses a port and can fail.
+release "$(yes '0 [[2, 3], []]' | head -n 7)" <<'END'
+import local/treesketch { Builder, Occurrence, Piece, Tree, any_number, find_copies, group, one }
+
+data Element { name: Text, attributes: Map<Text, Text> = Map(), children: List<Element> = [] }
+
+fn print(roots: [Occurrence]) {
+  for root in roots {
+    prices = root.copies(1).map(offer => offer.copies(3).filter_map(price => price.node()))
+    Console.print("{root.branch()} {prices}")
+  }
+}
+
+fn report<T: Copy + Equal>(s: T, h: T, p: T) {
+  pattern = one(s, [group(:repeated, [one(h), any_number(p)])])
+  page = Tree(s, [Tree(h), Tree(p), Tree(p), Tree(h)])
+  print(find_copies(pattern, page, (part, node) => part == node))
+}
+
+fn report_built() {
+  page = Tree.of(0, id => if id == 0 { [2, 3, 3, 2] } else { [] })
+  var builder = Builder<Piece<Int>>(:part(:one, 0)), calls = 0
+  builder.open(:group(:repeated))
+  builder.leaf(:part(:one, 2))
+  builder.leaf(:part(:any_number, 3))
+  builder.close()
+  print(find_copies(builder.finish(), page, (part, node) => {
+    calls += 1
+    Log.line("call {calls}")
+    if calls > 15 { fail NoAnswer {} }
+    part == node
+  }))
+
+  followed = Tree<Piece<Int>>.of(:part(:one, 0), piece => match piece {
+    :part(_, 0) => [:group(:repeated)]
+    :group(_) => [:part(:one, 2), :part(:any_number, 3)]
+    else => []
+  })
+
+  print(find_copies(followed, page, (part, node) => part == node))
+}
+
+fn main() {
+  names: List<Text> = ["s", "h", "p"]
+  report(1, 2, 3)
+  report(0.5, 1.5, 2.5)
+  report(names[0], names[1], names[2])
+  report(names[0][..], names[1][..], names[2][..])
+  report(Element { name: "s" }, Element { name: "h" }, Element { name: "p" })
+  report_built()
+}
+END

@@ -64,18 +64,44 @@ pub fn find_copies<Part, Node, E>(
   document: Tree<Node>,
   matches: fn(Part, Node) -> Bool fails E,
 ) -> List<Occurrence> fails BadPattern | E {
+  claim if not is_allowed(pattern) { fails }
+  claim if succeeds {
+    every root in result {
+      root.at == 0 and is_written_match(pattern, document, matches, root.all.value)
+    }
+  }
+
   problem = problem_of(pattern, document, matches)
   shape = Frozen.of(pattern.shape)
   var roots = List<Occurrence>()
-  for copies in take all_copies(problem) {
-    roots.push(Occurrence { pattern: shape, all: Frozen.of(copies), at: 0 })
+  results = all_copies(problem)
+  spec settled = results
+  for done, copies in take results {
+    invariant roots.size == done
+    invariant every i in 0..done {
+      roots[i].at == 0 and identical(roots[i].all.value, settled[i])
+    }
+
+    roots.push(Occurrence {
+      pattern: shape,
+      roles: proof_only(problem.roles),
+      all: Frozen.of(copies),
+      at: 0,
+    })
   }
 
   roots
 }
 
 // One copy of a part or a group. It shares the rest of its result, so it's cheap to pass and keep.
-pub type Occurrence { pattern: Frozen<Shape>, all: Frozen<Copies>, at: Size }
+pub type Occurrence {
+  pattern: Frozen<Shape>,
+  roles: ProofOnly<List<Role>>,
+  all: Frozen<Copies>,
+  at: Size,
+}
+  claim @all.value.writes_out(@pattern.value, @roles)
+  claim @at < @all.parts.size and @all.nodes.size == @all.parts.size and @all.nodes[0] is not none
 
 // Returns the document's node for this copy, or none for a group's.
 pub fn Occurrence.node(self) -> Size? { @all.nodes[@at] }
@@ -89,12 +115,42 @@ pub fn Occurrence.branch(self) -> Size { @all.nodes[0] else panic("the root isn'
 pub fn Occurrence.copies(self, child: Size) -> List<Occurrence> {
   require @has_child(child)
 
+  // It lists just this copy's copies of that child, each once and in order.
+  claim every inner in result {
+    identical(inner.all.value, @all.value) and @all.value.is_copy_in(inner.at, @at, child)
+  }
+
+  claim every other in 0..@all.parts.size {
+    if @all.value.is_copy_in(other, @at, child) {
+      any inner in result { inner.at == other }
+    }
+  }
+
+  claim every i in 1..result.size { result[i - 1].at < result[i].at }
+
   // The copies inside this one come child by child, and a part's descendants are numbered before
   // its next sibling. So there's no need to walk past the copies of the earlier children.
   end = @all.shape.ends[@at]
   var at = @at + 1 + @all.parts[@at + 1..end].partition_point(part => part < child)
+  proof @all.value.first_copy_is_at(@pattern.value, @roles, @at, child, at)
   var copies = List<Occurrence>()
   while at < end and @all.parts[at] == child {
+    invariant at == end or (@all.shape.is_child(at, @at) and child <= @all.parts[at])
+    invariant every inner in copies {
+      identical(inner.all.value, @all.value)
+        and @all.value.is_copy_in(inner.at, @at, child)
+        and inner.at < at
+    }
+
+    invariant every other in 0..at {
+      if @all.value.is_copy_in(other, @at, child) {
+        any inner in copies { inner.at == other }
+      }
+    }
+
+    invariant every i in 1..copies.size { copies[i - 1].at < copies[i].at }
+    decreases end - at
+
     copies.push(Occurrence { ..self, at })
     at = @all.shape.ends[at]
   }
@@ -115,12 +171,19 @@ fn Piece.role(self) -> Role {
 
 // Returns the role of each part, or fails if the pattern has to be refused.
 fn checked_roles<T>(pattern: Pattern<T>) -> List<Role> fails BadPattern {
+  claim succeeds == is_allowed(pattern)
+  claim if succeeds { result == roles_of(pattern) }
+
   roles = pattern.values.map(piece => piece.role())
   if roles[0].is_group { fail :root_is_group }
   if roles[0].mark != :one { fail :root_is_marked }
 
   // A copy of such a group would need no nodes, so there would be room for any number of them.
   for part, role in roles {
+    invariant every earlier in 0..part {
+      if roles[earlier].is_group { has_required_member(roles, pattern.shape, earlier) }
+    }
+
     if role.is_group and not pattern.children(part).any(member => roles[member].mark.is_required) {
       fail :no_required_member(part)
     }
@@ -135,9 +198,16 @@ fn problem_of<Part, Node, E>(
   document: Tree<Node>,
   matches: fn(Part, Node) -> Bool fails E,
 ) -> Problem fails BadPattern | E {
+  claim if succeeds {
+    is_allowed(pattern)
+      and has_marked_answers(result, pattern, document, matches, document.size(), 0)
+  }
+
   var problem = Problem(pattern.shape, checked_roles(pattern), document.shape)
   for node in 0..document.size() {
     for part in 0..pattern.size() {
+      invariant has_marked_answers(problem, pattern, document, matches, node, part)
+
       if pattern.value(part) is :part(_, value) and matches(value, document.value(node)) {
         problem.allow(part, node)
       }
@@ -145,4 +215,62 @@ fn problem_of<Part, Node, E>(
   }
 
   problem
+}
+
+// The claims above are written in terms of these definitions, and those in copies.stet.
+
+// Whether the root is a part with no mark, and each group has a required member.
+pub spec fn is_allowed<T>(pattern: Pattern<T>) -> Bool {
+  are_allowed(roles_of(pattern), pattern.shape)
+}
+
+spec fn roles_of<T>(pattern: Pattern<T>) -> [Role] { pattern.values.map(piece => piece.role()) }
+
+// Whether the copies write the pattern out as its marks allow, and their nodes match that.
+spec fn is_written_match<Part, Node, E>(
+  pattern: Pattern<Part>,
+  document: Tree<Node>,
+  matches: fn(Part, Node) -> Bool fails E,
+  copies: Copies,
+) -> Bool {
+  copies.writes_out(pattern.shape, roles_of(pattern))
+    and copies.lies_in(document.shape, roles_of(pattern))
+    and every at in 0..copies.parts.size {
+      if copies.nodes[at] is some(node) {
+        passes(pattern, document, matches, copies.parts[at], node)
+      }
+    }
+}
+
+spec fn passes<Part, Node, E>(
+  pattern: Pattern<Part>,
+  document: Tree<Node>,
+  matches: fn(Part, Node) -> Bool fails E,
+  part: Size,
+  node: Size,
+) -> Bool {
+  require part < pattern.size(), node < document.size()
+
+  pattern.value(part) is :part(_, value) and matches(value, document.value(node)) returns true
+}
+
+// `has_answers`, for a pattern with marks and groups.
+spec fn has_marked_answers<Part, Node, E>(
+  problem: Problem,
+  pattern: Pattern<Part>,
+  document: Tree<Node>,
+  matches: fn(Part, Node) -> Bool fails E,
+  next_node: Int,
+  next_part: Int,
+) -> Bool {
+  identical(problem.pattern, pattern.shape)
+    and identical(problem.document, document.shape)
+    and problem.roles == roles_of(pattern)
+    and every part in 0..pattern.size() {
+      every node in 0..document.size() {
+        problem.candidates[part].has(node)
+          == ((node < next_node or (node == next_node and part < next_part))
+            and passes(pattern, document, matches, part, node))
+      }
+    }
 }

@@ -7,7 +7,7 @@ must only panic explicitly
 
 part proofs/deleting
 
-import ./treesketch { Match, Tree, find, is_match }
+import ./treesketch { BadPattern, Match, Occurrence, Pattern, Tree, find, find_copies, is_match }
 
 // The claims of `find` are proved for the tests that it's given. This one looks its answers up in a
 // table, so it stands for every test that depends only on the two values.
@@ -40,6 +40,39 @@ pub fn find_by_partial_table(
   }
 
   find(pattern, document, (part, node) => answers.get((part, node))
+    else fail NoAnswer { part, node })
+}
+
+// The same two, for `find_copies`.
+pub fn find_copies_by_table(
+  pattern: Pattern<Int>,
+  document: Tree<Int>,
+  passing: Set<(Int, Int)>,
+) -> List<Occurrence> fails BadPattern {
+  claim never panics
+  claim terminates
+  claim succeeds == treesketch.is_allowed(pattern)
+
+  find_copies(pattern, document, (part, node) => passing.has((part, node)))
+}
+
+pub fn find_copies_by_partial_table(
+  pattern: Pattern<Int>,
+  document: Tree<Int>,
+  answers: Map<(Int, Int), Bool>,
+) -> List<Occurrence> fails BadPattern | NoAnswer {
+  claim never panics
+  claim terminates
+  claim if fails NoAnswer { part, node } { not answers.has((part, node)) }
+  claim if fails BadPattern(_) { not treesketch.is_allowed(pattern) }
+  claim succeeds
+    == (treesketch.is_allowed(pattern) and every node in 0..document.size() {
+      every part in 0..pattern.size() {
+        if pattern.value(part) is :part(_, value) { answers.has((value, document.value(node))) }
+      }
+    })
+
+  find_copies(pattern, document, (part, node) => answers.get((part, node))
     else fail NoAnswer { part, node })
 }
 

@@ -39,7 +39,7 @@ pub type Problem {
 
 // Returns a problem in which no part has any candidates yet.
 pub fn Problem.new(pattern: Shape, take roles: List<Role>, document: Shape) -> Problem {
-  require roles.size == pattern.size()
+  proved require roles.size == pattern.size()
   claim result.pattern.size() == pattern.size(), result.document.size() == document.size()
 
   candidates = List.filled_by(pattern.size(), _ => no_nodes(document))
@@ -61,7 +61,9 @@ pub fn Problem.allow(edit self, part: Size, node: Size) {
 }
 
 // Whether the pattern is its own core.
-pub spec fn Problem.is_plain(self) -> Bool { every role in @roles { role.is_in_core() } }
+pub spec fn Problem.is_plain(self) -> Bool {
+  every role in @roles { role.is_in_core() }
+}
 
 // Whether each part has a candidate for its node, and the nodes have the parts' order and ancestry.
 pub spec fn Problem.is_match(self, nodes: [Size]) -> Bool {

@@ -8,24 +8,55 @@
 // stretches, since a third would mean that a repeated group around the child had room for another
 // copy. So the time is in proportion to parts × nodes, however many copies there are.
 
-import bitset { BitSet }
-import ./search { Problem }
-import ./shape { Draft, Shape }
+part proofs/room, proofs/settle
 
-// A pattern written out with the copies that it has in one branch. They make a tree, in which the
-// copy with the number `at` is of `parts[at]`, and has `nodes[at]` unless it's a group's.
-pub data Copies { shape: Shape, parts: List<Size>, nodes: List<Size?> }
+import bitset { BitSet }
+import ./copies { Copies, follows_pattern, has_copy, have_nodes, may_follow }
+import ./marks { are_allowed }
+import ./search { Problem, first_spot_finishes_first, is_first }
+import ./shape { Draft, Shape }
 
 // Returns the copies in each of the smallest branches that contain the pattern's core.
 pub fn all_copies(problem: Problem) -> List<Copies> {
+  proved require are_allowed(problem.roles, problem.pattern)
+  claim every copies in result { is_true_match(problem, copies) }
+  claim never panics
+  claim terminates
+
   guide = Guide {
     problem,
     spots: problem.all_spots(),
-    children: children_of_each(problem.pattern),
+    children: List.filled_by(problem.pattern.size(), part => children_of(problem.pattern, part)),
     next_required: next_required_of_each(problem),
   }
 
-  guide.spots[0].list().map(branch => settle(guide, branch))
+  branches = guide.spots[0].list()
+  var all = List<Copies>()
+  for done, branch in branches {
+    invariant all.size == done
+    invariant every i in 0..done {
+      is_true_match(problem, all[i]) and all[i].nodes[0] == branches[i]
+    }
+
+    all.push(guide.settle(branch))
+  }
+
+  all
+}
+
+pub spec fn is_true_match(problem: Problem, copies: Copies) -> Bool {
+  copies.writes_out(problem.pattern, problem.roles)
+    and copies.lies_in(problem.document, problem.roles)
+    and copies.nodes[0] is not none
+    and are_candidates(problem, copies.parts, copies.nodes)
+}
+
+pub spec fn are_candidates(problem: Problem, parts: [Size], nodes: [Size?]) -> Bool {
+  require have_nodes(problem.document, problem.roles, parts, nodes)
+
+  every at in 0..parts.size {
+    if nodes[at] is some(node) { problem.candidates[parts[at]].has(node) }
+  }
 }
 
 // What's worked out once, for all the branches.
@@ -36,18 +67,34 @@ data Guide {
   next_required: List<Size>,
 }
 
-fn children_of_each(pattern: Shape) -> List<List<Size>> {
-  var children = List.filled(pattern.size(), List<Size>())
-  for part in 1..pattern.size() { children[pattern.parents[part]].push(part) }
+fn children_of(pattern: Shape, part: Size) -> List<Size> {
+  proved require part < pattern.size()
+  claim are_children(pattern, part, result, pattern.ends[part])
+
+  var children = List<Size>(), child = part + 1
+  while child < pattern.ends[part] {
+    invariant child == pattern.ends[part] or pattern.is_child(child, part)
+    invariant are_children(pattern, part, children, child)
+
+    children.push(child)
+    child = pattern.ends[child]
+  }
+
   children
 }
 
 // Returns the part that's reached from each position, by skipping what's optional and entering
 // groups. Without it, each of many nested groups would walk through all those inside it.
 fn next_required_of_each(problem: Problem) -> List<Size> {
+  claim result.size == problem.pattern.size() + 1
+  claim every part, next in result { next == first_required(problem, part) }
+
   size = problem.pattern.size()
   var next = List.filled(size + 1, size)
   for part in reverse 0..size {
+    invariant next.size == size + 1
+    invariant every later in part..=size { next[later] == first_required(problem, later) }
+
     next[part] = if not problem.roles[part].mark.is_required {
       next[problem.pattern.ends[part]]
     } else if problem.roles[part].is_group {
@@ -62,7 +109,14 @@ fn next_required_of_each(problem: Problem) -> List<Size> {
 
 // Returns the part's last spot that lies wholly within from..limit.
 fn Guide.last_spot(self, part: Size, from: Size, limit: Size) -> Size? {
+  proved require @is_right(), part < @problem.pattern.size(), limit <= @problem.document.size()
+  spec last = last_fit(@problem, part, limit)
+
+  claim if result is some(spot) { from <= spot and spot == last } else { last < from }
+
   for node in reverse from..limit {
+    invariant last < node
+
     if @spots[part].has(node) and @problem.document.ends[node] <= limit { return node }
   }
 
@@ -71,8 +125,18 @@ fn Guide.last_spot(self, part: Size, from: Size, limit: Size) -> Size? {
 
 // Returns the parts that take a group's place in the core.
 fn Guide.core_members(self, group: Size) -> List<Size> {
+  proved require @is_right(), group < @problem.pattern.size()
+  claim starts_core(@problem, group, result)
+    and first_required(@problem, after_members(@problem, group, result, result.size))
+      >= @problem.pattern.ends[group]
+
   var members = List<Size>(), member = @next_required[group + 1]
   while member < @problem.pattern.ends[group] {
+    invariant starts_core(@problem, group, members)
+    invariant member
+      == first_required(@problem, after_members(@problem, group, members, members.size))
+    decreases @problem.pattern.size() - member
+
     members.push(member)
     member = @next_required[@problem.pattern.ends[member]]
   }
@@ -82,10 +146,30 @@ fn Guide.core_members(self, group: Size) -> List<Size> {
 
 // Returns how late the core of one copy of the part can start, if it fits within from..limit.
 fn Guide.latest_start(self, part: Size, from: Size, limit: Size) -> Size? {
+  proved require @is_right(),
+    part < @problem.pattern.size(),
+    from <= limit <= @problem.document.size()
+  spec latest = copy_start(@problem, part, limit)
+
+  claim if result is some(start) { from <= start and start == latest } else { latest < from }
+
   if not @problem.roles[part].is_group { return @last_spot(part, from, limit) }
 
+  members = @core_members(part)
+  proof skipping_keeps_start(
+    @problem,
+    after_members(@problem, part, members, members.size),
+    @problem.pattern.ends[part],
+    limit,
+  )
   var start = limit
-  for member in reverse @core_members(part) { start = try @last_spot(member, from, start) }
+  for i, member in reverse members {
+    invariant from <= start and start == members_start(@problem, part, members, i, limit)
+
+    proof member_takes_its_turn(@problem, part, members, i, limit)
+    start = try @last_spot(member, from, start)
+  }
+
   start
 }
 
@@ -93,74 +177,154 @@ fn Guide.latest_start(self, part: Size, from: Size, limit: Size) -> Size? {
 data Task { step: Step, part: Size, parent: Size, limit: Size }
 type Step = count | place
 
-// The copies so far, and the tasks that are left, with the next one last. The nodes before `from`
-// have been taken or passed over.
-data Progress { draft: Draft, parts: List<Size>, nodes: List<Size?>, from: Size, tasks: List<Task> }
+// The copies so far. The nodes before `from` have been taken or passed over.
+data Progress { draft: Draft, parts: List<Size>, nodes: List<Size?>, from: Size }
 
-fn settle(guide: Guide, branch: Size) -> Copies {
-  var progress = Progress {
-    draft: Draft.new(),
-    parts: [0],
-    nodes: [branch],
-    from: branch + 1,
-    tasks: [],
+// Returns the copies in a branch where the pattern's core fits.
+fn Guide.settle(self, branch: Size) -> Copies {
+  proved require @is_right(), @problem.is_spot(0, branch)
+  claim is_true_match(@problem, result) and result.nodes[0] == branch
+  claim never panics
+  claim terminates
+
+  var progress = Progress { draft: Draft.new(), parts: [0], nodes: [branch], from: branch + 1 }
+
+  // The next task is last.
+  var tasks = List<Task>()
+  proof fits_until_start(@problem, 1, @problem.pattern.size(), @problem.document.ends[branch])
+  @plan_children(progress, @problem.document.ends[branch], edit tasks)
+  proof plans_are_in_order(@problem, tasks, [], 0, 0, @problem.document.ends[branch])
+  while not tasks.is_empty() {
+    invariant is_sound(@problem, progress, tasks) and progress.nodes[0] == branch
+    decreases work_left(@problem, tasks)
+
+    @return_to_parent(edit progress, tasks)
+    @do_next(edit progress, edit tasks)
   }
 
-  progress.plan_children(guide, guide.problem.document.ends[branch])
-  while progress.tasks.pop() is some(task) {
-    progress.return_to(guide, task.parent)
-    match task.step {
-      :count => progress.count(guide, task)
-      :place => progress.place(guide, task)
+  @return_to_parent(edit progress, tasks)
+  spec finished = progress
+  Progress { draft, parts, nodes, .. } = take progress
+  copies = Copies { shape: draft.finish(), parts, nodes }
+  proof finishing_is_sound(@problem, finished, copies)
+  copies
+}
+
+// Closes the open copies inside the next task's parent, or else the root, and moves past their
+// nodes.
+fn Guide.return_to_parent(self, edit progress: Progress, tasks: [Task]) {
+  proved require is_sound(@problem, progress, tasks)
+  claim is_sound(@problem, progress, tasks) and progress.nodes == old progress.nodes
+  claim progress.draft.current == (tasks.last()?.parent else 0)
+
+  parent = tasks.last()?.parent else 0
+  prove every task in tasks { task.parent <= parent }
+  while progress.draft.current > parent {
+    invariant is_sound(@problem, progress, tasks) and progress.nodes == old progress.nodes
+    invariant progress.draft.is_open(parent)
+    decreases progress.draft.current
+
+    spec before = progress
+    if progress.nodes[progress.draft.current] is some(node) {
+      progress.from = @problem.document.ends[node]
+    }
+
+    progress.draft.close()
+    proof closing_is_sound(@problem, before, progress, tasks)
+  }
+}
+
+fn Guide.do_next(self, edit progress: Progress, edit tasks: List<Task>) {
+  proved require @is_right(),
+    is_sound(@problem, progress, tasks),
+    tasks.last()?.parent == progress.draft.current
+  claim is_sound(@problem, progress, tasks) and progress.nodes[0] == (old progress.nodes)[0]
+  claim work_left(@problem, tasks) < work_left(@problem, old tasks)
+
+  task = tasks.pop() else panic("there's a task left")
+  spec rest = tasks
+  prove old tasks == rest + [task]
+  proof top_task_is_first(@problem, progress, rest, task)
+  match task.step {
+    :count => {
+      @plan_copies(task, progress.from, edit tasks)
+      proof counting_is_sound(@problem, progress, rest, task, tasks)
+    }
+    :place => {
+      end = @open_copy(task, edit progress)
+      @plan_children(progress, end, edit tasks)
+      proof placing_is_sound(@problem, old progress, progress, rest, task, tasks, end)
     }
   }
 
-  progress.return_to(guide, 0)
-  Progress { draft, parts, nodes, .. } = take progress
-  Copies { shape: draft.finish(), parts, nodes }
-}
-
-// Closes the open copies inside `parent`, and moves past their nodes.
-fn Progress.return_to(edit self, guide: Guide, parent: Size) {
-  while @draft.current > parent {
-    if @nodes[@draft.current] is some(node) { @from = guide.problem.document.ends[node] }
-    @draft.close()
-  }
+  proof work_shrinks(@problem, rest, task, tasks)
 }
 
 // Adds a task for each child of the newest copy, which leaves room for the required ones after it.
-fn Progress.plan_children(edit self, guide: Guide, end: Size) {
-  parent = @draft.current
+fn Guide.plan_children(self, progress: Progress, end: Size, edit tasks: List<Task>) {
+  spec at = progress.draft.current
+
+  proved require @is_right(), at < progress.parts.size, progress.parts[at] < @problem.pattern.size()
+  proved require end <= @problem.document.size(),
+    progress.from <= children_start(@problem, progress.parts[at], end)
+  claim are_planned(@problem, tasks, old tasks, progress.parts[at], at, end)
+
+  parent = progress.draft.current
+  children = @children[progress.parts[parent]]
   var limit = end
-  for part in reverse guide.children[@parts[parent]] {
-    @tasks.push(Task { step: :count, part, parent, limit })
-    if guide.problem.roles[part].mark.is_required {
-      limit = guide.latest_start(part, @from, limit) else panic("a copy has room for its core")
+  for i, part in reverse children {
+    invariant limit <= end and (i == 0 or limit == rest_start(@problem, children[i - 1], end))
+    invariant plans_are_for(@problem, tasks, old tasks, children, i, parent, end)
+
+    proof child_takes_its_turn(@problem, part, end)
+    tasks.push(Task { step: :count, part, parent, limit })
+    if @problem.roles[part].mark.is_required {
+      limit = @latest_start(part, progress.from, limit) else panic("a copy has room for its core")
     }
   }
+
+  proof all_are_planned(@problem, tasks, old tasks, children, progress.parts[parent], parent, end)
 }
 
 // Adds a task for each copy that the part has room for, which leaves room for the copies after it.
-fn Progress.count(edit self, guide: Guide, task: Task) {
+fn Guide.plan_copies(self, task: Task, from: Size, edit tasks: List<Task>) {
+  proved require @is_right(),
+    task.part < @problem.pattern.size(),
+    from <= task.limit <= @problem.document.size()
+  claim are_counted(@problem, tasks, old tasks, task, from)
+  claim are_enough(@problem, tasks, old tasks, task, from)
+
   var limit = task.limit
-  while guide.latest_start(task.part, @from, limit) is some(start) {
-    @tasks.push(Task { ..task, step: :place, limit })
-    if not guide.problem.roles[task.part].mark.repeats { break }
+  while @latest_start(task.part, from, limit) is some(start) {
+    invariant are_counted(@problem, tasks, old tasks, task, from)
+    invariant from <= limit and leave_room_until(@problem, tasks, old tasks, task, limit)
+    decreases limit
+
+    proof copy_needs_room(@problem, task.part, limit)
+    tasks.push(Task { ..task, step: :place, limit })
+    if not @problem.roles[task.part].mark.repeats { break }
     limit = start
   }
 }
 
-// Opens a copy. A part's takes its first spot that's left, which is the one that finishes earliest.
-fn Progress.place(edit self, guide: Guide, task: Task) {
-  @draft.open()
-  @parts.push(task.part)
-  if guide.problem.roles[task.part].is_group {
-    @nodes.push(none)
-    @plan_children(guide, task.limit)
-  } else {
-    node = guide.spots[task.part].first_from(@from) else panic("a copy that was counted has room")
-    @nodes.push(node)
-    @from = node + 1
-    @plan_children(guide, guide.problem.document.ends[node])
+// Opens a copy, and returns where its children have to end by. A part's copy takes the first spot
+// that's left, which is the one that finishes earliest.
+fn Guide.open_copy(self, task: Task, edit progress: Progress) -> Size {
+  proved require @is_right(), progress.is_written(@problem), progress.has_room_for(@problem, task)
+  proved require task.step == :place, progress.draft.current == task.parent
+  claim progress.has_opened(@problem, old progress, task, result)
+
+  progress.draft.open()
+  progress.parts.push(task.part)
+  if @problem.roles[task.part].is_group {
+    progress.nodes.push(none)
+    return task.limit
   }
+
+  next = @spots[task.part].first_from(progress.from)
+  proof first_spot_has_room(@problem, @spots[task.part], task.part, progress.from, task.limit, next)
+  node = next else panic("a copy that was counted has room")
+  progress.nodes.push(node)
+  progress.from = node + 1
+  @problem.document.ends[node]
 }

@@ -21,6 +21,10 @@ pub fn Shape.new() -> Shape { Shape { ends: [1], parents: [0] } }
 
 pub fn Shape.size(self) -> Size { @ends.size }
 
+pub spec fn Shape.is_child(self, node: Int, parent: Int) -> Bool {
+  0 < node < @size() and @parents[node] == parent
+}
+
 // Makes a whole tree the root's last child.
 pub fn Shape.add_child(edit self, child: Shape) {
   spec start = (old self).size()
@@ -41,7 +45,11 @@ pub fn Shape.add_child(edit self, child: Shape) {
 
 // A shape that's being built in document order. The open nodes are `current` and its ancestors, and
 // their entries in `ends` are 0 until they're closed.
-pub type Draft { ends: List<Size>, pub readonly parents: List<Size>, pub readonly current: Size }
+pub type Draft {
+  pub readonly ends: List<Size>,
+  pub readonly parents: List<Size>,
+  pub readonly current: Size,
+}
   claim @parents.size == @ends.size and @current < @ends.size
   claim @ends[0] == 0 and @ends[@current] == 0
   claim every node in 0..@ends.size {

@@ -4,9 +4,10 @@ pub module
 
 part patterns, proofs/trees
 
-import ./marks { Role }
+import ./copies { Copies }
+import ./marks { Role, are_allowed, has_required_member }
 import ./search { Problem }
-import ./settle { Copies, all_copies }
+import ./settle { all_copies }
 import ./shape { Draft, Shape }
 
 // One place where a pattern was found. `nodes[part]` is the document's node for that part of the

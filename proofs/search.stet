@@ -21,8 +21,19 @@ pub spec fn Problem.fit_between(self, part: Int, stop: Int, from: Int, to: Int) 
 }
 
 // What fits in a stretch fits in any wider one.
-pub proof fn fits_in_more(problem: Problem, part: Int, stop: Int, from: Int, to: Int, low: Int, high: Int) {
-  require 0 <= part, stop <= problem.pattern.size(), 0 <= low <= from, to <= high <= problem.document.size()
+pub proof fn fits_in_more(
+  problem: Problem,
+  part: Int,
+  stop: Int,
+  from: Int,
+  to: Int,
+  low: Int,
+  high: Int,
+) {
+  require 0 <= part,
+    stop <= problem.pattern.size(),
+    0 <= low <= from,
+    to <= high <= problem.document.size()
   require problem.fit_between(part, stop, from, to)
   decreases max(problem.pattern.size() - part, 0)
   claim problem.fit_between(part, stop, low, high)
@@ -36,7 +47,9 @@ pub proof fn fits_in_more(problem: Problem, part: Int, stop: Int, from: Int, to:
     fits_in_more(problem, part + 1, stop, from, to, low, high)
   } else {
     prove every node in from..to {
-      if problem.fit_between(sibling, stop, ends[node], to) { problem.fit_between(sibling, stop, ends[node], high) }
+      if problem.fit_between(sibling, stop, ends[node], to) {
+        problem.fit_between(sibling, stop, ends[node], high)
+      }
     } by {
       fits_in_more(problem, sibling, stop, ends[node], to, ends[node], high)
     }
@@ -68,7 +81,7 @@ pub spec fn Problem.has_spots(self, spots: [BitSet], first: Int) -> Bool {
   }
 }
 
-spec fn is_first(spots: BitSet, from: Size, next: Size?) -> Bool {
+pub spec fn is_first(spots: BitSet, from: Size, next: Size?) -> Bool {
   (if next is some(spot) { from <= spot and spots.has(spot) }) and every other: Int {
     if other >= from and spots.has(other) { next is some(spot) and spot <= other }
   }
@@ -93,7 +106,7 @@ pub spec fn Problem.spot_in(self, part: Int, node: Int, before: Int) -> Int {
 }
 
 // Wherever a part fits at `from` or later, its first spot from there finishes no later.
-proof fn first_spot_finishes_first(
+pub proof fn first_spot_finishes_first(
   problem: Problem,
   spots: BitSet,
   part: Int,
@@ -142,7 +155,9 @@ proof fn first_spot_is_best(
     }
   } by {
     first_spot_finishes_first(problem, spots, part, from, next, node)
-    if next is some(spot) { fits_in_more(problem, sibling, stop, ends[node], to, ends[spot], to) }
+    if next is some(spot) {
+      fits_in_more(problem, sibling, stop, ends[node], to, ends[spot], to)
+    }
   }
 }
 

@@ -1,0 +1,77 @@
+// A pattern written out with the copies that it has in one branch.
+
+part proofs/copies
+
+import ./marks { Role }
+import ./shape { Shape }
+
+// The copies make a tree, in which the one with the number `at` is a copy of `parts[at]`, and has
+// `nodes[at]` unless it's a group's.
+pub data Copies { shape: Shape, parts: List<Size>, nodes: List<Size?> }
+
+// Whether this is the pattern with some number of copies of each part that its mark allows.
+pub spec fn Copies.writes_out(self, pattern: Shape, roles: [Role]) -> Bool {
+  @parts.size == @shape.size()
+    and follows_pattern(pattern, roles, @shape.parents, @parts)
+    and every at, part in @parts {
+      every child in 0..pattern.size() {
+        if pattern.is_child(child, part) and roles[child].mark.is_required {
+          has_copy(@shape.parents, @parts, at, child)
+        }
+      }
+    }
+}
+
+// Whether each copy is inside one of its part's parent, and the copies there are in the pattern's
+// order, with no second copy of a part that doesn't repeat.
+pub spec fn follows_pattern(pattern: Shape, roles: [Role], parents: [Size], parts: [Size]) -> Bool {
+  roles.size == pattern.size()
+    and parents.size == parts.size
+    and parts.size >= 1
+    and parts[0] == 0
+    and (every at in 1..parts.size {
+      parents[at] < at and pattern.is_child(parts[at], parts[parents[at]])
+    })
+    and every first in 1..parts.size {
+      every second in first + 1..parts.size {
+        if parents[first] == parents[second] { may_follow(roles, parts[first], parts[second]) }
+      }
+    }
+}
+
+pub spec fn may_follow(roles: [Role], first: Size, second: Size) -> Bool {
+  second < roles.size and (first < second or (first == second and roles[second].mark.repeats))
+}
+
+pub spec fn has_copy(parents: [Size], parts: [Size], outer: Int, child: Int) -> Bool {
+  require parents.size == parts.size
+
+  any inner in 1..parts.size { parents[inner] == outer and parts[inner] == child }
+}
+
+// Whether every copy but a group's has a node of its own, and those have the copies' ancestry and
+// order.
+pub spec fn Copies.lies_in(self, document: Shape, roles: [Role]) -> Bool {
+  @parts.size == @shape.size()
+    and have_nodes(document, roles, @parts, @nodes)
+    and every first in 0..@nodes.size {
+      every second in first + 1..@nodes.size {
+        if @nodes[first] is some(a) and @nodes[second] is some(b) {
+          a < b and (second < @shape.ends[first]) == (b < document.ends[a])
+        }
+      }
+    }
+}
+
+pub spec fn have_nodes(document: Shape, roles: [Role], parts: [Size], nodes: [Size?]) -> Bool {
+  nodes.size == parts.size and every at in 0..parts.size {
+    parts[at] < roles.size
+      and (nodes[at] is none) == roles[parts[at]].is_group
+      and if nodes[at] is some(node) { node < document.size() }
+  }
+}
+
+// Whether `inner` is one of the copies of `child` that belong to `outer`.
+pub spec fn Copies.is_copy_in(self, inner: Int, outer: Int, child: Int) -> Bool {
+  @shape.is_child(inner, outer) and inner < @parts.size and @parts[inner] == child
+}

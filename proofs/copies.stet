@@ -1,0 +1,46 @@
+// What follows from writing a pattern out. Nothing here is compiled.
+
+part of copies
+
+// Returns the child of `outer` that is `inner` or has it inside.
+pub spec fn Copies.child_toward(
+  self,
+  pattern: Shape,
+  roles: [Role],
+  outer: Int,
+  inner: Int,
+) -> Int {
+  opaque
+
+  require @writes_out(pattern, roles), 0 <= outer < inner < @parts.size, inner < @shape.ends[outer]
+  decreases inner
+  claim @shape.is_child(result, outer)
+    and result <= inner < @shape.ends[result]
+    and @parts[outer] < @parts[result] <= @parts[inner]
+    and pattern.ends[@parts[inner]] <= pattern.ends[@parts[result]]
+
+  parent = @shape.parents[inner]
+  if parent == outer { inner } else { @child_toward(pattern, roles, outer, parent) }
+}
+
+// Where the parts inside `outer` go from below `child` to at least that, its copies start.
+pub proof fn Copies.first_copy_is_at(
+  self,
+  pattern: Shape,
+  roles: [Role],
+  outer: Int,
+  child: Int,
+  at: Int,
+) {
+  require @writes_out(pattern, roles), 0 <= outer < @parts.size, outer < at <= @shape.ends[outer]
+  require pattern.is_child(child, @parts[outer])
+  require at == outer + 1 or @parts[at - 1] < child
+  require at == @shape.ends[outer] or child <= @parts[at]
+  claim at == @shape.ends[outer] or @shape.is_child(at, outer)
+  claim every other in 0..at { not @is_copy_in(other, outer, child) }
+
+  if at == outer + 1 { return }
+  left = @child_toward(pattern, roles, outer, at - 1)
+  prove pattern.ends[@parts[left]] <= child
+  if at < @shape.ends[left] { prove @child_toward(pattern, roles, outer, at) == left }
+}

@@ -75,3 +75,43 @@ pub spec fn have_nodes(document: Shape, roles: [Role], parts: [Size], nodes: [Si
 pub spec fn Copies.is_copy_in(self, inner: Int, outer: Int, child: Int) -> Bool {
   @shape.is_child(inner, outer) and inner < @parts.size and @parts[inner] == child
 }
+
+// Returns the root's node, which any match has.
+pub spec fn Copies.branch(self) -> Size {
+  if @nodes.size > 0 and @nodes[0] is some(node) { node } else { 0 }
+}
+
+// Whether this one's branch is the other's, or is inside it.
+pub spec fn Copies.is_within(self, other: Copies, document: Shape) -> Bool {
+  other.branch() < document.size() and other.branch() <= @branch() < document.ends[other.branch()]
+}
+
+// Whether one of the results is within this one's branch, and none is above it.
+pub spec fn Copies.is_no_deeper_than(self, results: [Copies], document: Shape) -> Bool {
+  opaque
+
+  (any other in results { other.is_within(self, document) }) and every other in results {
+    if @is_within(other, document) { @branch() == other.branch() }
+  }
+}
+
+// Whether this has the same copies in the same branch as the other, and the first of them that has
+// a different node finishes earlier here.
+pub spec fn Copies.finishes_before(self, other: Copies, document: Shape) -> Bool {
+  opaque
+
+  any at in 1..other.nodes.size { @overtakes_at(other, document, at) }
+}
+
+pub spec fn Copies.overtakes_at(self, other: Copies, document: Shape, at: Int) -> Bool {
+  require 0 <= at < other.nodes.size
+
+  identical(@shape, other.shape)
+    and @parts == other.parts
+    and @nodes.size == other.nodes.size
+    and (every earlier in 0..at { @nodes[earlier] == other.nodes[earlier] })
+    and @nodes[at] is some(a)
+    and other.nodes[at] is some(b)
+    and max(a, b) < document.size()
+    and (document.ends[a] <= b or b < a < document.ends[b])
+}

@@ -71,6 +71,23 @@ pub fn find_copies<Part, Node, E>(
     }
   }
 
+  claim if succeeds {
+    every i in 0..result.size {
+      every j in i + 1..result.size { document.is_left_of(result[i].branch(), result[j].branch()) }
+    }
+  }
+
+  // Any match at all, with any counts, has a result within its branch, has none above it, and
+  // doesn't finish sooner.
+  claim if succeeds {
+    every rival: Copies {
+      if is_written_match(pattern, document, matches, rival) {
+        rival.is_no_deeper_than(result.map(root => root.all.value), document.shape)
+          and every root in result { not rival.finishes_before(root.all.value, document.shape) }
+      }
+    }
+  }
+
   problem = problem_of(pattern, document, matches)
   shape = Frozen.of(pattern.shape)
   var roots = List<Occurrence>()
@@ -88,6 +105,11 @@ pub fn find_copies<Part, Node, E>(
       all: Frozen.of(copies),
       at: 0,
     })
+  }
+
+  prove identical(roots.map(root => root.all.value), settled)
+  prove every copies: Copies {
+    is_written_match(pattern, document, matches, copies) == is_true_match(problem, copies)
   }
 
   roots

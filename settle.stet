@@ -8,7 +8,7 @@
 // stretches, since a third would mean that a repeated group around the child had room for another
 // copy. So the time is in proportion to parts × nodes, however many copies there are.
 
-part proofs/room, proofs/settle
+part proofs/rivals, proofs/room, proofs/settle
 
 import bitset { BitSet }
 import ./copies { Copies, follows_pattern, has_copy, have_nodes, may_follow }
@@ -19,7 +19,17 @@ import ./shape { Draft, Shape }
 // Returns the copies in each of the smallest branches that contain the pattern's core.
 pub fn all_copies(problem: Problem) -> List<Copies> {
   proved require are_allowed(problem.roles, problem.pattern)
-  claim every copies in result { is_true_match(problem, copies) }
+  claim every copies in result { is_best_match(problem, copies) }
+  claim every i in 0..result.size {
+    every j in i + 1..result.size {
+      problem.document.ends[result[i].branch()] <= result[j].branch()
+    }
+  }
+
+  claim every rival: Copies {
+    if is_true_match(problem, rival) { rival.is_no_deeper_than(result, problem.document) }
+  }
+
   claim never panics
   claim terminates
 
@@ -35,16 +45,35 @@ pub fn all_copies(problem: Problem) -> List<Copies> {
   for done, branch in branches {
     invariant all.size == done
     invariant every i in 0..done {
-      is_true_match(problem, all[i]) and all[i].nodes[0] == branches[i]
+      is_best_match(problem, all[i]) and all[i].branch() == branches[i]
     }
 
     all.push(guide.settle(branch))
   }
 
+  // No spot is inside another, so each branch ends before the next one starts.
+  prove every i in 0..branches.size {
+    every j in i + 1..branches.size { problem.document.ends[branches[i]] <= branches[j] }
+  } by {
+    prove problem.is_spot(0, branches[i]),
+      problem.is_spot(0, branches[j]),
+      branches[i] < branches[j]
+  }
+
+  proof rivals_have_spots(problem, branches, all)
   all
 }
 
+// Whether it's a match, and no other one finishes earlier or adds a copy to it.
+pub spec fn is_best_match(problem: Problem, copies: Copies) -> Bool {
+  is_true_match(problem, copies) and every rival: Copies {
+    if is_true_match(problem, rival) { not rival.finishes_before(copies, problem.document) }
+  }
+}
+
 pub spec fn is_true_match(problem: Problem, copies: Copies) -> Bool {
+  opaque
+
   copies.writes_out(problem.pattern, problem.roles)
     and copies.lies_in(problem.document, problem.roles)
     and copies.nodes[0] is not none
@@ -183,7 +212,7 @@ data Progress { draft: Draft, parts: List<Size>, nodes: List<Size?>, from: Size 
 // Returns the copies in a branch where the pattern's core fits.
 fn Guide.settle(self, branch: Size) -> Copies {
   proved require @is_right(), @problem.is_spot(0, branch)
-  claim is_true_match(@problem, result) and result.nodes[0] == branch
+  claim is_best_match(@problem, result) and result.branch() == branch
   claim never panics
   claim terminates
 
@@ -195,7 +224,7 @@ fn Guide.settle(self, branch: Size) -> Copies {
   @plan_children(progress, @problem.document.ends[branch], edit tasks)
   proof plans_are_in_order(@problem, tasks, [], 0, 0, @problem.document.ends[branch])
   while not tasks.is_empty() {
-    invariant is_sound(@problem, progress, tasks) and progress.nodes[0] == branch
+    invariant is_on_track(@problem, progress, tasks) and progress.nodes[0] == branch
     decreases work_left(@problem, tasks)
 
     @return_to_parent(edit progress, tasks)
@@ -206,21 +235,21 @@ fn Guide.settle(self, branch: Size) -> Copies {
   spec finished = progress
   Progress { draft, parts, nodes, .. } = take progress
   copies = Copies { shape: draft.finish(), parts, nodes }
-  proof finishing_is_sound(@problem, finished, copies)
+  proof finishing_is_best(@problem, finished, copies)
   copies
 }
 
 // Closes the open copies inside the next task's parent, or else the root, and moves past their
 // nodes.
 fn Guide.return_to_parent(self, edit progress: Progress, tasks: [Task]) {
-  proved require is_sound(@problem, progress, tasks)
-  claim is_sound(@problem, progress, tasks) and progress.nodes == old progress.nodes
+  proved require is_on_track(@problem, progress, tasks)
+  claim is_on_track(@problem, progress, tasks) and progress.nodes == old progress.nodes
   claim progress.draft.current == (tasks.last()?.parent else 0)
 
   parent = tasks.last()?.parent else 0
   prove every task in tasks { task.parent <= parent }
   while progress.draft.current > parent {
-    invariant is_sound(@problem, progress, tasks) and progress.nodes == old progress.nodes
+    invariant is_on_track(@problem, progress, tasks) and progress.nodes == old progress.nodes
     invariant progress.draft.is_open(parent)
     decreases progress.draft.current
 
@@ -231,14 +260,15 @@ fn Guide.return_to_parent(self, edit progress: Progress, tasks: [Task]) {
 
     progress.draft.close()
     proof closing_is_sound(@problem, before, progress, tasks)
+    proof closing_is_greedy(@problem, before, progress)
   }
 }
 
 fn Guide.do_next(self, edit progress: Progress, edit tasks: List<Task>) {
   proved require @is_right(),
-    is_sound(@problem, progress, tasks),
+    is_on_track(@problem, progress, tasks),
     tasks.last()?.parent == progress.draft.current
-  claim is_sound(@problem, progress, tasks) and progress.nodes[0] == (old progress.nodes)[0]
+  claim is_on_track(@problem, progress, tasks) and progress.nodes[0] == (old progress.nodes)[0]
   claim work_left(@problem, tasks) < work_left(@problem, old tasks)
 
   task = tasks.pop() else panic("there's a task left")
@@ -254,6 +284,7 @@ fn Guide.do_next(self, edit progress: Progress, edit tasks: List<Task>) {
       end = @open_copy(task, edit progress)
       @plan_children(progress, end, edit tasks)
       proof placing_is_sound(@problem, old progress, progress, rest, task, tasks, end)
+      proof opening_is_greedy(@problem, old progress, progress, task, end)
     }
   }
 

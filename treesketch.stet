@@ -7,7 +7,7 @@ part patterns, proofs/trees
 import ./copies { Copies }
 import ./marks { Role, are_allowed, has_required_member }
 import ./search { Problem }
-import ./settle { all_copies }
+import ./settle { all_copies, is_true_match }
 import ./shape { Draft, Shape }
 
 // One place where a pattern was found. `nodes[part]` is the document's node for that part of the

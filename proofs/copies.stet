@@ -44,3 +44,17 @@ pub proof fn Copies.first_copy_is_at(
   prove pattern.ends[@parts[left]] <= child
   if at < @shape.ends[left] { prove @child_toward(pattern, roles, outer, at) == left }
 }
+
+// Inside a copy's parent, nothing before it is of a later sibling, or after it of an earlier one.
+pub proof fn Copies.parts_are_sorted(self, pattern: Shape, roles: [Role], at: Int) {
+  require @writes_out(pattern, roles), 0 < at < @parts.size
+
+  spec outer = @shape.parents[at]
+
+  claim every other in outer + 1..@shape.ends[outer] {
+    (if other < @shape.ends[at] { @parts[other] < pattern.ends[@parts[at]] })
+      and if at <= other { @parts[at] <= @parts[other] }
+  } by {
+    prove @shape.is_child(@child_toward(pattern, roles, outer, other), outer)
+  }
+}

@@ -3,6 +3,11 @@
 part of settle
 
 // What holds between any two tasks.
+spec fn is_on_track(problem: Problem, progress: Progress, tasks: [Task]) -> Bool {
+  is_sound(problem, progress, tasks) and progress.is_greedy(problem)
+}
+
+// The copies so far are the start of a true match, which the tasks have room to finish.
 spec fn is_sound(problem: Problem, progress: Progress, tasks: [Task]) -> Bool {
   progress.is_written(problem)
     and progress.keeps_shape(problem)
@@ -165,7 +170,8 @@ spec fn Progress.has_opened(
     and @from <= children_start(problem, task.part, end)
     and (@nodes[at] is none) == problem.roles[task.part].is_group
     and if @nodes[at] is some(node) {
-      problem.fits_at(task.part, node)
+      problem.is_spot(task.part, node)
+        and (every other in before.from..node { not problem.is_spot(task.part, other) })
         and before.from <= node
         and @from == node + 1
         and end == problem.document.ends[node]

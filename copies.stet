@@ -115,3 +115,39 @@ pub spec fn Copies.overtakes_at(self, other: Copies, document: Shape, at: Int) -
     and max(a, b) < document.size()
     and (document.ends[a] <= b or b < a < document.ends[b])
 }
+
+// Whether this is the other with one more copy, and whatever is inside that.
+pub spec fn Copies.adds_to(self, other: Copies) -> Bool {
+  opaque
+
+  any added in 1..@parts.size { @adds_at(other, added) }
+}
+
+// Whether the copies outside `added` have just the other's parts, nodes and ancestry.
+pub spec fn Copies.adds_at(self, other: Copies, added: Int) -> Bool {
+  size = other.shape.size()
+  0 < added < @shape.size()
+    and @renumbered(added, size) == @shape.size()
+    and added <= size
+    and @parts.size == @shape.size()
+    and @nodes.size == @shape.size()
+    and other.parts.size == size
+    and other.nodes.size == size
+    and (every at in 0..size {
+      @parts[@renumbered(added, at)] == other.parts[at]
+        and @nodes[@renumbered(added, at)] == other.nodes[at]
+    })
+    and every first in 0..size {
+      every second in first + 1..size {
+        (second < other.shape.ends[first])
+          == (@renumbered(added, second) < @shape.ends[@renumbered(added, first)])
+      }
+    }
+}
+
+// Returns a copy's number here, given the one that it would have without `added`.
+pub spec fn Copies.renumbered(self, added: Int, at: Int) -> Int {
+  require 0 <= added < @shape.size()
+
+  if at < added { at } else { at + @shape.ends[added] - added }
+}

@@ -77,13 +77,16 @@ pub fn find_copies<Part, Node, E>(
     }
   }
 
-  // Any match at all, with any counts, has a result within its branch, has none above it, and
-  // doesn't finish sooner.
+  // Any match at all, with any counts, has a result within its branch, and has none above it. It
+  // doesn't finish sooner than a result, and isn't one with a copy added.
   claim if succeeds {
     every rival: Copies {
       if is_written_match(pattern, document, matches, rival) {
         rival.is_no_deeper_than(result.map(root => root.all.value), document.shape)
-          and every root in result { not rival.finishes_before(root.all.value, document.shape) }
+          and every root in result {
+            not rival.finishes_before(root.all.value, document.shape)
+              and not rival.adds_to(root.all.value)
+          }
       }
     }
   }

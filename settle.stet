@@ -8,7 +8,7 @@
 // stretches, since a third would mean that a repeated group around the child had room for another
 // copy. So the time is in proportion to parts × nodes, however many copies there are.
 
-part proofs/rivals, proofs/room, proofs/settle
+part proofs/counting, proofs/leftovers, proofs/rivals, proofs/room, proofs/settle
 
 import bitset { BitSet }
 import ./copies { Copies, follows_pattern, has_copy, have_nodes, may_follow }
@@ -67,7 +67,9 @@ pub fn all_copies(problem: Problem) -> List<Copies> {
 // Whether it's a match, and no other one finishes earlier or adds a copy to it.
 pub spec fn is_best_match(problem: Problem, copies: Copies) -> Bool {
   is_true_match(problem, copies) and every rival: Copies {
-    if is_true_match(problem, rival) { not rival.finishes_before(copies, problem.document) }
+    if is_true_match(problem, rival) {
+      not rival.finishes_before(copies, problem.document) and not rival.adds_to(copies)
+    }
   }
 }
 
@@ -207,7 +209,13 @@ data Task { step: Step, part: Size, parent: Size, limit: Size }
 type Step = count | place
 
 // The copies so far. The nodes before `from` have been taken or passed over.
-data Progress { draft: Draft, parts: List<Size>, nodes: List<Size?>, from: Size }
+data Progress {
+  draft: Draft,
+  parts: List<Size>,
+  nodes: List<Size?>,
+  limits: ProofOnly<List<Size>>,
+  from: Size,
+}
 
 // Returns the copies in a branch where the pattern's core fits.
 fn Guide.settle(self, branch: Size) -> Copies {
@@ -216,13 +224,21 @@ fn Guide.settle(self, branch: Size) -> Copies {
   claim never panics
   claim terminates
 
-  var progress = Progress { draft: Draft.new(), parts: [0], nodes: [branch], from: branch + 1 }
+  end = @problem.document.ends[branch]
+  var progress = Progress {
+    draft: Draft.new(),
+    parts: [0],
+    nodes: [branch],
+    limits: proof_only([end]),
+    from: branch + 1,
+  }
 
   // The next task is last.
   var tasks = List<Task>()
-  proof fits_until_start(@problem, 1, @problem.pattern.size(), @problem.document.ends[branch])
-  @plan_children(progress, @problem.document.ends[branch], edit tasks)
-  proof plans_are_in_order(@problem, tasks, [], 0, 0, @problem.document.ends[branch])
+  proof fits_until_start(@problem, 1, @problem.pattern.size(), end)
+  @plan_children(progress, end, edit tasks)
+  proof plans_are_in_order(@problem, tasks, [], 0, 0, end)
+  proof plans_are_thorough(@problem, progress, [], tasks)
   while not tasks.is_empty() {
     invariant is_on_track(@problem, progress, tasks) and progress.nodes[0] == branch
     decreases work_left(@problem, tasks)
@@ -261,6 +277,7 @@ fn Guide.return_to_parent(self, edit progress: Progress, tasks: [Task]) {
     progress.draft.close()
     proof closing_is_sound(@problem, before, progress, tasks)
     proof closing_is_greedy(@problem, before, progress)
+    proof links_are_kept(@problem, before, progress, tasks)
   }
 }
 
@@ -279,12 +296,14 @@ fn Guide.do_next(self, edit progress: Progress, edit tasks: List<Task>) {
     :count => {
       @plan_copies(task, progress.from, edit tasks)
       proof counting_is_sound(@problem, progress, rest, task, tasks)
+      proof counting_is_thorough(@problem, progress, rest, task, tasks)
     }
     :place => {
       end = @open_copy(task, edit progress)
       @plan_children(progress, end, edit tasks)
       proof placing_is_sound(@problem, old progress, progress, rest, task, tasks, end)
       proof opening_is_greedy(@problem, old progress, progress, task, end)
+      proof placing_is_thorough(@problem, old progress, progress, rest, task, tasks, end)
     }
   }
 
@@ -347,6 +366,7 @@ fn Guide.open_copy(self, task: Task, edit progress: Progress) -> Size {
 
   progress.draft.open()
   progress.parts.push(task.part)
+  progress.limits = proof_only(progress.limits + [task.limit])
   if @problem.roles[task.part].is_group {
     progress.nodes.push(none)
     return task.limit

@@ -58,3 +58,16 @@ pub proof fn Copies.parts_are_sorted(self, pattern: Shape, roles: [Role], at: In
     prove @shape.is_child(@child_toward(pattern, roles, outer, other), outer)
   }
 }
+
+pub proof fn Copies.keeps_parent(self, other: Copies, added: Int, at: Int) {
+  require @adds_at(other, added), 0 < at < other.shape.size()
+  claim @shape.parents[@renumbered(added, at)] == @renumbered(added, other.shape.parents[at])
+
+  // Each tree's parent is an ancestor in the other tree.
+  parent = @shape.parents[@renumbered(added, at)]
+  prove parent < added or @shape.ends[added] <= parent
+  original = if parent < added { parent } else { parent + added - @shape.ends[added] }
+  prove @renumbered(added, original) == parent
+  prove original < at < other.shape.ends[original]
+  prove @renumbered(added, at) < @shape.ends[@renumbered(added, other.shape.parents[at])]
+}

@@ -234,12 +234,18 @@ proof fn rivals_have_spots(problem: Problem, branches: [Size], all: [Copies]) {
 
 proof fn finishing_is_best(problem: Problem, progress: Progress, copies: Copies) {
   require is_on_track(problem, progress, []), progress.has_become(copies)
+  require are_allowed(problem.roles, problem.pattern)
   claim is_best_match(problem, copies)
 
   finishing_is_sound(problem, progress, copies)
   prove every rival: Copies {
-    if is_true_match(problem, rival) { not rival.finishes_before(copies, problem.document) }
+    if is_true_match(problem, rival) {
+      not rival.finishes_before(copies, problem.document) and not rival.adds_to(copies)
+    }
   } by {
     greedy_is_earliest(problem, progress, copies, rival)
+    prove every added in 1..rival.parts.size { not rival.adds_at(copies, added) } by {
+      nothing_is_left(problem, progress, copies, rival, added)
+    }
   }
 }

@@ -92,6 +92,16 @@ proof fn fits_until_start(problem: Problem, part: Int, stop: Int, to: Int) {
   if problem.roles[part].is_group { fits_until_start(problem, part + 1, stop, to) }
 }
 
+proof fn run_start_rises(problem: Problem, part: Int, stop: Int, low: Int, high: Int) {
+  require 0 <= part, stop <= problem.pattern.size(), -1 <= low <= high
+  decreases max(problem.pattern.size() - part, 0)
+  claim run_start(problem, part, stop, low) <= run_start(problem, part, stop, high)
+
+  if part >= stop { return }
+  run_start_rises(problem, problem.pattern.ends[part], stop, low, high)
+  run_start_rises(problem, part + 1, stop, low, high)
+}
+
 // A run can be cut anywhere that isn't inside one of its parts.
 proof fn run_splits(problem: Problem, part: Int, cut: Int, stop: Int, to: Int) {
   require 0 <= part <= cut <= stop <= problem.pattern.size(), -1 <= to

@@ -4,7 +4,9 @@ part of settle
 
 // What holds between any two tasks.
 spec fn is_on_track(problem: Problem, progress: Progress, tasks: [Task]) -> Bool {
-  is_sound(problem, progress, tasks) and progress.is_greedy(problem)
+  is_sound(problem, progress, tasks)
+    and progress.is_greedy(problem)
+    and is_thorough(problem, progress, tasks)
 }
 
 // The copies so far are the start of a true match, which the tasks have room to finish.
@@ -142,6 +144,7 @@ spec fn Progress.has_closed(self, problem: Problem, before: Progress) -> Bool {
   closed = before.draft.current
   @parts == before.parts
     and @nodes == before.nodes
+    and @limits == before.limits
     and @draft.parents == before.draft.parents
     and @draft.ends == before.draft.ends.with_item_at(closed, before.draft.size())
     and @draft.current == before.draft.parents[closed]
@@ -160,6 +163,7 @@ spec fn Progress.has_opened(
 
   at = before.draft.size()
   @parts == before.parts + [task.part]
+    and @limits == before.limits + [task.limit]
     and @nodes.size == at + 1
     and @nodes == before.nodes + [@nodes[at]]
     and @draft.parents == before.draft.parents + [task.parent]

@@ -249,10 +249,13 @@ pub spec fn is_allowed<T>(pattern: Pattern<T>) -> Bool {
   are_allowed(roles_of(pattern), pattern.shape)
 }
 
+// Returns all the copies of the result that this one is in.
+internal spec fn Occurrence.whole(self) -> Copies { @all.value }
+
 spec fn roles_of<T>(pattern: Pattern<T>) -> [Role] { pattern.values.map(piece => piece.role()) }
 
 // Whether the copies write the pattern out as its marks allow, and their nodes match that.
-spec fn is_written_match<Part, Node, E>(
+internal spec fn is_written_match<Part, Node, E>(
   pattern: Pattern<Part>,
   document: Tree<Node>,
   matches: fn(Part, Node) -> Bool fails E,

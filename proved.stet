@@ -7,7 +7,11 @@ must only panic explicitly
 
 part proofs/deleting
 
-import ./treesketch { BadPattern, Match, Occurrence, Pattern, Tree, find, find_copies, is_match }
+import ./copies { Copies }
+import ./shape { Shape }
+import ./treesketch {
+  BadPattern, Match, Occurrence, Pattern, Tree, find, find_copies, is_match, is_written_match,
+}
 
 // The claims of `find` are proved for the tests that it's given. This one looks its answers up in a
 // table, so it stands for every test that depends only on the two values.
@@ -122,6 +126,52 @@ pub fn survives_additions(
   spec carried = found_before[0].nodes.map(node => moved[node])
   prove is_match(pattern, after, (part, node) => passing.has((part, node)), carried)
   not found_after.is_empty()
+}
+
+// The same for a pattern with marks and groups. `find_copies_by_table` says when its search
+// succeeds.
+pub fn copies_survive_additions(
+  pattern: Pattern<Int>,
+  before: Tree<Int>,
+  after: Tree<Int>,
+  moved: [Size],
+  passing: Set<(Int, Int)>,
+) -> Bool fails BadPattern {
+  proved require is_match(before, after, (original, node) => original == node, moved)
+  claim if succeeds { result }
+
+  found_before = find_copies(pattern, before, (part, node) => passing.has((part, node)))
+  found_after = find_copies(pattern, after, (part, node) => passing.has((part, node)))
+  if found_before.is_empty() { return true }
+
+  spec first = found_before[0].whole()
+  spec carried = Copies { ..first, nodes: first.nodes.map(node => moved_node(moved, node)) }
+  prove is_written_match(pattern, after, (part, node) => passing.has((part, node)), carried)
+  not found_after.is_empty()
+}
+
+spec fn moved_node(moved: [Size], node: Size?) -> Size? {
+  if node is some(at) and at < moved.size { moved[at] } else { none }
+}
+
+// The claims of `find_copies` say that no match adds to a result or finishes before it, which would
+// be empty if those never held. These are matches of s([h p?]+) in s(h p p h), for which they do.
+pub proof fn rivals_are_recognized(all: Copies, no_first: Copies, no_price: Copies, late: Copies) {
+  require all.shape.ends == [6, 4, 3, 4, 6, 6], all.parts == [0, 1, 2, 3, 1, 2]
+  require all.nodes == [0, none, 1, 2, none, 4]
+  require no_first.shape.ends == [3, 3, 3], no_first.parts == [0, 1, 2]
+  require no_first.nodes == [0, none, 4]
+  require no_price.shape.ends == [5, 3, 3, 5, 5], no_price.parts == [0, 1, 2, 1, 2]
+  require no_price.nodes == [0, none, 1, none, 4]
+  require identical(late.shape, all.shape), late.parts == all.parts
+  require late.nodes == [0, none, 1, 3, none, 4]
+  claim all.adds_to(no_first) by { prove all.adds_at(no_first, 1) }
+  claim all.adds_to(no_price) by { prove all.adds_at(no_price, 3) }
+  claim every document: Shape {
+    if document.ends == [5, 2, 3, 4, 5] { all.finishes_before(late, document) }
+  } by {
+    prove all.overtakes_at(late, document, 3)
+  }
 }
 
 // `Tree.of` gives each node the children that were listed for it, as `children` and `value` read

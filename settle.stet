@@ -208,7 +208,8 @@ fn Guide.latest_start(self, part: Size, from: Size, limit: Size) -> Size? {
 data Task { step: Step, part: Size, parent: Size, limit: Size }
 type Step = count | place
 
-// The copies so far. The nodes before `from` have been taken or passed over.
+// The copies so far. The nodes before `from` have been taken or passed over. The proofs keep the
+// limit that each copy had.
 data Progress {
   draft: Draft,
   parts: List<Size>,

@@ -1,6 +1,7 @@
 #!/bin/sh
-# Does what README.md tells a user to: adds the package to a new program, and releases the example.
-# The example's comment says what it prints. This script starts in the package's folder.
+# Does what README.md tells a user to: adds the package to a new program, and releases each example.
+# A comment in it, or a text block after it, says what it prints. This script starts in the package's
+# folder.
 set -eu
 
 package=$PWD
@@ -13,10 +14,25 @@ cd "$work/app"
 stet add "$package" "$name"
 
 rm -f src/*.tests
-sed -n '/^```stet$/,/^```$/{/^```/!p;}' "$package/README.md" > src/main.stet
-sed -n 's|.*Console\.print.*  // ||p' src/main.stet > "$work/expected"
-test -s "$work/expected"
 
-stet release
-out/main > "$work/printed"
-diff "$work/expected" "$work/printed"
+# Prints the lines of README.md's blocks in the language $1 that belong to example number $2.
+block() {
+  awk -v start="\`\`\`$1" -v wanted="$2" '
+    $0 == "```stet" { example++ }
+    /^```/ { inside = ($0 == start); next }
+    inside && example == wanted
+  ' "$package/README.md"
+}
+
+for example in $(seq "$(grep -c '^```stet$' "$package/README.md")"); do
+  block stet "$example" > src/main.stet
+  sed -n 's|.*Console\.print.*  // ||p' src/main.stet > "$work/expected"
+  block text "$example" >> "$work/expected"
+  test -s "$work/expected"
+
+  stet release
+  out/main > "$work/printed"
+  diff "$work/expected" "$work/printed"
+done
+
+test -s "$work/printed"

@@ -165,12 +165,10 @@ pub proof fn rivals_are_recognized(all: Copies, no_first: Copies, no_price: Copi
   require no_price.nodes == [0, none, 1, none, 4]
   require identical(late.shape, all.shape), late.parts == all.parts
   require late.nodes == [0, none, 1, 3, none, 4]
-  claim all.adds_to(no_first) by { prove all.adds_at(no_first, 1) }
-  claim all.adds_to(no_price) by { prove all.adds_at(no_price, 3) }
+  claim all.adds_to(no_first)
+  claim all.adds_to(no_price)
   claim every document: Shape {
     if document.ends == [5, 2, 3, 4, 5] { all.finishes_before(late, document) }
-  } by {
-    prove all.overtakes_at(late, document, 3)
   }
 }
 

@@ -13,7 +13,7 @@ part proofs/counting, proofs/leftovers, proofs/rivals, proofs/room, proofs/settl
 import bitset { BitSet }
 import ./copies { Copies, follows_pattern, has_copy, have_nodes, may_follow }
 import ./marks { are_allowed }
-import ./search { Problem, first_spot_finishes_first, is_first }
+import ./search { Problem, is_first }
 import ./shape { Draft, Shape }
 
 // Returns the copies in each of the smallest branches that contain the pattern's core.
@@ -104,9 +104,6 @@ fn children_of(pattern: Shape, part: Size) -> List<Size> {
 
   var children = List<Size>(), child = part + 1
   while child < pattern.ends[part] {
-    invariant child == pattern.ends[part] or pattern.is_child(child, part)
-    invariant are_children(pattern, part, children, child)
-
     children.push(child)
     child = pattern.ends[child]
   }
@@ -123,9 +120,6 @@ fn next_required_of_each(problem: Problem) -> List<Size> {
   size = problem.pattern.size()
   var next = List.filled(size + 1, size)
   for part in reverse 0..size {
-    invariant next.size == size + 1
-    invariant every later in part..=size { next[later] == first_required(problem, later) }
-
     next[part] = if not problem.roles[part].mark.is_required {
       next[problem.pattern.ends[part]]
     } else if problem.roles[part].is_group {
@@ -163,7 +157,6 @@ fn Guide.core_members(self, group: Size) -> List<Size> {
 
   var members = List<Size>(), member = @next_required[group + 1]
   while member < @problem.pattern.ends[group] {
-    invariant starts_core(@problem, group, members)
     invariant member
       == first_required(@problem, after_members(@problem, group, members, members.size))
     decreases @problem.pattern.size() - member
@@ -241,6 +234,7 @@ fn Guide.settle(self, branch: Size) -> Copies {
   proof plans_are_in_order(@problem, tasks, [], 0, 0, end)
   proof plans_are_thorough(@problem, progress, [], tasks)
   while not tasks.is_empty() {
+    // The copies so far begin the best match, and the tasks have room to finish it.
     invariant is_on_track(@problem, progress, tasks) and progress.nodes[0] == branch
     decreases work_left(@problem, tasks)
 
@@ -266,8 +260,6 @@ fn Guide.return_to_parent(self, edit progress: Progress, tasks: [Task]) {
   parent = tasks.last()?.parent else 0
   prove every task in tasks { task.parent <= parent }
   while progress.draft.current > parent {
-    invariant is_on_track(@problem, progress, tasks) and progress.nodes == old progress.nodes
-    invariant progress.draft.is_open(parent)
     decreases progress.draft.current
 
     spec before = progress
@@ -291,8 +283,6 @@ fn Guide.do_next(self, edit progress: Progress, edit tasks: List<Task>) {
 
   task = tasks.pop() else panic("there's a task left")
   spec rest = tasks
-  prove old tasks == rest + [task]
-  proof top_task_is_first(@problem, progress, rest, task)
   match task.step {
     :count => {
       @plan_copies(task, progress.from, edit tasks)
@@ -347,7 +337,6 @@ fn Guide.plan_copies(self, task: Task, from: Size, edit tasks: List<Task>) {
 
   var limit = task.limit
   while @latest_start(task.part, from, limit) is some(start) {
-    invariant are_counted(@problem, tasks, old tasks, task, from)
     invariant from <= limit and leave_room_until(@problem, tasks, old tasks, task, limit)
     decreases limit
 

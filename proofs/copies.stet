@@ -41,7 +41,6 @@ pub proof fn Copies.first_copy_is_at(
 
   if at == outer + 1 { return }
   left = @child_toward(pattern, roles, outer, at - 1)
-  prove pattern.ends[@parts[left]] <= child
   if at < @shape.ends[left] { prove @child_toward(pattern, roles, outer, at) == left }
 }
 
@@ -65,9 +64,6 @@ pub proof fn Copies.keeps_parent(self, other: Copies, added: Int, at: Int) {
 
   // Each tree's parent is an ancestor in the other tree.
   parent = @shape.parents[@renumbered(added, at)]
-  prove parent < added or @shape.ends[added] <= parent
   original = if parent < added { parent } else { parent + added - @shape.ends[added] }
   prove @renumbered(added, original) == parent
-  prove original < at < other.shape.ends[original]
-  prove @renumbered(added, at) < @shape.ends[@renumbered(added, other.shape.parents[at])]
 }

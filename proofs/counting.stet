@@ -167,9 +167,6 @@ proof fn stays_tried(
     if before.precedes(first, outer, child) and before.is_taken(problem, first, outer, position) {
       after.was_taken(problem, outer, child, position)
     }
-  } by {
-    stays_taken(problem, before, after, first, outer, position)
-    prove after.precedes(first, outer, child)
   }
 }
 
@@ -199,13 +196,11 @@ proof fn links_are_kept(problem: Problem, before: Progress, after: Progress, tas
   }
 
   claim every at in 1..size { after.copy_is_linked(problem, tasks, at) } by {
-    prove before.copy_is_linked(problem, tasks, at)
     start = copy_start(problem, before.parts[at], before.limits[at])
     stays_tried(problem, before, after, at, before.draft.parents[at], before.parts[at], start)
   }
 
   claim every i in 0..tasks.size { after.task_is_linked(problem, tasks, i) } by {
-    prove before.task_is_linked(problem, tasks, i)
     task = tasks[i]
     stays_tried(problem, before, after, size, task.parent, task.part, task.start(problem))
   }
@@ -230,19 +225,9 @@ proof fn counting_is_thorough(
 
   size = progress.parts.size
   earlier = rest + [task]
-  prove earlier[rest.size] == task, progress.task_is_linked(problem, earlier, rest.size)
-  prove every i in 0..rest.size { tasks[i] == earlier[i] }
   prove progress.precedes(size, task.parent, task.part)
   prove every position in -1..progress.from {
     progress.was_taken(problem, task.parent, task.part, position)
-  } by {
-    prove progress.is_taken(problem, size, task.parent, position)
-  }
-
-  prove if tasks.size > rest.size {
-    tasks[rest.size].limit == task.limit
-  } else {
-    progress.has_tried(problem, size, task.parent, task.part, task.limit)
   }
 
   prove every outer in 0..size {
@@ -253,15 +238,7 @@ proof fn counting_is_thorough(
     }
   }
 
-  prove every at in 1..size { progress.copy_is_linked(problem, tasks, at) } by {
-    prove progress.copy_is_linked(problem, earlier, at)
-  }
-
-  prove every i in 0..rest.size { progress.task_is_linked(problem, tasks, i) } by {
-    prove progress.task_is_linked(problem, earlier, i)
-  }
-
-  prove every i in rest.size..tasks.size { progress.task_is_linked(problem, tasks, i) }
+  prove every at in 1..size { progress.copy_is_linked(problem, tasks, at) }
 }
 
 // A new copy's children each start with their last limit.
@@ -299,17 +276,10 @@ proof fn placing_is_thorough(
   size = before.parts.size
   earlier = rest + [task]
   links_are_kept(problem, before, after, earlier)
-  prove every i in 0..rest.size { rest[i].parent < size } by {
-    prove before.task_is_linked(problem, earlier, i)
-  }
 
   plans_are_thorough(problem, after, rest, tasks)
   prove earlier[rest.size] == task, before.task_is_linked(problem, earlier, rest.size)
-  prove every i in 0..rest.size { tasks[i] == earlier[i] }
-  prove after.is_copy_in(size, task.parent, task.part) and after.limits[size] == task.limit
-  prove after.has_tried(problem, size + 1, task.parent, task.part, task.limit)
   stays_tried(problem, before, after, size, task.parent, task.part, task.start(problem))
-  prove after.copy_is_linked(problem, tasks, size)
   prove every outer in 0..size {
     every child in 1..problem.pattern.size() {
       if after.chain_begins(problem, earlier, outer, child) {
@@ -318,11 +288,5 @@ proof fn placing_is_thorough(
     }
   }
 
-  prove every at in 1..size { after.copy_is_linked(problem, tasks, at) } by {
-    prove after.copy_is_linked(problem, earlier, at)
-  }
-
-  prove every i in 0..rest.size { after.task_is_linked(problem, tasks, i) } by {
-    prove after.task_is_linked(problem, earlier, i)
-  }
+  prove every at in 1..size { after.copy_is_linked(problem, tasks, at) }
 }

@@ -38,7 +38,6 @@ proof fn ends_are_nested(
   claim progress.end_of(problem, inner) <= progress.end_of(problem, outer)
 
   if inner == outer { return }
-  prove progress.copy_is_linked(problem, [], inner)
   ends_are_nested(problem, progress, copies, outer, copies.shape.parents[inner])
 }
 
@@ -86,12 +85,9 @@ proof fn limit_is_needed(problem: Problem, progress: Progress, copies: Copies, a
       to <= copy_start(problem, part, progress.limits[later])
     }
   } by {
-    prove copies.shape.ends[at] <= later
     limit_is_needed(problem, progress, copies, later, to)
     starts_in_time(problem, progress, copies, later, to)
   }
-
-  prove progress.copy_is_linked(problem, [], at)
 }
 
 proof fn last_limit_is_needed(
@@ -143,13 +139,10 @@ proof fn fills_its_room(problem: Problem, progress: Progress, copies: Copies, at
   prove every earlier in 1..at {
     if progress.is_copy_in(earlier, outer, part) { progress.limits[earlier] != start }
   } by {
-    prove copies.shape.ends[earlier] <= at
     fills_its_room(problem, progress, copies, earlier)
   }
 
   is_still_taken(problem, progress, copies, at, outer, part, sooner)
-  prove not progress.has_tried(problem, at, outer, part, start)
-  prove progress.copy_is_linked(problem, [], at)
 }
 
 // If a copy ends by `to`, then the copies before it leave room for its core to.
@@ -175,14 +168,7 @@ proof fn could_start_sooner(
     not progress.covers(problem, earlier, outer, copy_start(problem, copies.parts[at], to))
   } by {
     if copies.nodes[earlier] is some(node) {
-      prove not progress.covers(problem, earlier, outer, to)
-      prove progress.encloses(earlier, outer) == (at < copies.shape.ends[earlier])
       from = if progress.encloses(earlier, outer) { node + 1 } else { problem.document.ends[node] }
-      prove every inner in at..copies.shape.ends[at] {
-        lies_within(problem, copies.nodes[inner], from, to)
-      } by {
-        prove not progress.covers(problem, inner, outer, to)
-      }
 
       copy_has_core(problem, copies, at, from, to)
     }
@@ -205,10 +191,6 @@ proof fn is_still_taken(
     or (copies.shape.is_child(next, outer) and child <= copies.parts[next])
   claim if progress.was_taken(problem, outer, child, position) {
     progress.is_taken(problem, next, outer, position)
-  }
-
-  prove every stop in 0..=progress.parts.size {
-    if progress.precedes(stop, outer, child) { stop <= next }
   }
 }
 
@@ -249,7 +231,6 @@ proof fn chain_has_no_room(
 
   start = copy_start(problem, child, limit)
   run_start_rises(problem, child + 1, problem.pattern.ends[child], to, limit)
-  prove copy_start(problem, child, to) <= start
   is_still_taken(problem, progress, copies, next, outer, child, start)
   prove every at in 1..stop {
     if progress.is_copy_in(at, outer, child) and progress.limits[at] == limit {
@@ -257,10 +238,8 @@ proof fn chain_has_no_room(
     }
   } by {
     if at < next {
-      prove copies.shape.ends[at] <= next
       fills_its_room(problem, progress, copies, at)
     } else {
-      prove progress.copy_is_linked(problem, [], at)
       starts_in_time(problem, progress, copies, at, to)
       chain_has_no_room(problem, progress, copies, next, outer, child, to, at, start)
     }
@@ -286,7 +265,6 @@ proof fn no_room_is_left(
   }
 
   last_limit_is_needed(problem, progress, copies, next, outer, child, to)
-  prove progress.chain_begins(problem, [], outer, child)
   limit = progress.last_limit(problem, outer, child)
   chain_has_no_room(problem, progress, copies, next, outer, child, to, copies.parts.size, limit)
 }
@@ -327,9 +305,6 @@ proof fn added_copy_is_allowed(problem: Problem, copies: Copies, rival: Copies, 
   }
 
   prove rival.renumbered(added, outer) == outer and rival.renumbered(added, added - 1) == added - 1
-  prove added <= copies.shape.ends[outer]
-  prove rival.renumbered(added, added) == rival.shape.ends[added]
-  prove added == copies.shape.ends[outer] or copies.shape.is_child(added, outer)
 }
 
 proof fn nothing_is_left(
@@ -378,18 +353,9 @@ proof fn added_copy_has_room(
     prove rival.renumbered(added, at) == at and rival.renumbered(added, outer) == outer
   }
 
-  prove every at in added..copies.nodes.size {
-    if copies.nodes[at] is some(node) { to <= node }
-  } by {
-    prove rival.nodes[rival.renumbered(added, at)] == copies.nodes[at]
-  }
-
   prove every at in 0..added { not progress.covers(problem, at, outer, start) } by {
     if copies.nodes[at] is some(node) {
       from = if added < rival.shape.ends[at] { node + 1 } else { problem.document.ends[node] }
-      prove every inner in added..rival.shape.ends[added] {
-        lies_within(problem, rival.nodes[inner], from, to)
-      }
 
       // The added copy has a node, or else its core would need no room.
       copy_has_core(problem, rival, added, 0, to)

@@ -148,11 +148,8 @@ proof fn spots_stay_first(problem: Problem, before: Progress, after: Progress) {
   require after.extends(problem, before), before.is_greedy(problem)
   claim every at in 1..before.parts.size { after.has_first_spot(problem, at) } by {
     parent = before.draft.parents[at]
-    prove before.has_first_spot(problem, at)
     prove every other in 0..problem.document.size() {
       if before.is_taken(problem, at, parent, other) { after.is_taken(problem, at, parent, other) }
-    } by {
-      stays_taken(problem, before, after, at, parent, other)
     }
   }
 }
@@ -165,12 +162,6 @@ proof fn closing_is_greedy(problem: Problem, before: Progress, after: Progress) 
   claim after.extends(problem, before) and after.is_greedy(problem)
 
   spots_stay_first(problem, before, after)
-  closed = before.draft.current
-  prove if before.nodes[closed] is not none {
-    after.covers(problem, closed, after.draft.current, after.from - 1)
-  }
-
-  prove after.is_taken(problem, after.parts.size, after.draft.current, after.from - 1)
 }
 
 proof fn opening_is_greedy(
@@ -187,9 +178,6 @@ proof fn opening_is_greedy(
   at = before.parts.size
   spots_stay_first(problem, before, after)
   stays_taken(problem, before, after, at, task.parent, before.from - 1)
-  prove after.has_first_spot(problem, at)
-  prove if after.nodes[at] is not none { after.covers(problem, at, at, after.from - 1) }
-  prove after.is_taken(problem, at + 1, at, after.from - 1)
 }
 
 // A rival's node has a spot in its branch, and the copies before it haven't taken that spot.
@@ -224,11 +212,7 @@ proof fn rivals_have_spots(problem: Problem, branches: [Size], all: [Copies]) {
   } by {
     node_has_core(problem, rival, 0)
     spot = problem.spot_in(0, rival.branch(), problem.document.ends[rival.branch()])
-    prove branches.has(spot)
     if branches.find(spot) is some(at) { prove all[at].is_within(rival, problem.document) }
-    prove every i in 0..all.size { problem.is_spot(0, all[i].branch()) } by {
-      prove branches.has(branches[i])
-    }
   }
 }
 

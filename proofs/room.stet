@@ -141,7 +141,6 @@ proof fn child_takes_its_turn(problem: Problem, child: Int, to: Int) {
 
   run_splits(problem, child + 1, problem.pattern.ends[child], stop, to)
   run_splits(problem, parent + 1, child, stop, to)
-  prove run_start(problem, child, stop, to) == child_start(problem, child, to)
 }
 
 // Each group has a required member, so every copy takes up at least one node.

@@ -21,7 +21,7 @@ pub spec fn Problem.fit_between(self, part: Int, stop: Int, from: Int, to: Int) 
 }
 
 // What fits in a stretch fits in any wider one.
-pub proof fn fits_in_more(
+proof fn fits_in_more(
   problem: Problem,
   part: Int,
   stop: Int,
@@ -106,7 +106,7 @@ pub spec fn Problem.spot_in(self, part: Int, node: Int, before: Int) -> Int {
 }
 
 // Wherever a part fits at `from` or later, its first spot from there finishes no later.
-pub proof fn first_spot_finishes_first(
+proof fn first_spot_finishes_first(
   problem: Problem,
   spots: BitSet,
   part: Int,

@@ -241,10 +241,6 @@ proof fn all_are_planned(
     are_children(problem.pattern, part, children, problem.pattern.ends[part])
   require plans_are_for(problem, tasks, rest, children, 0, parent, end)
   claim are_planned(problem, tasks, rest, part, parent, end)
-
-  prove every i, child in children { has_task(tasks, parent, child) } by {
-    prove tasks[tasks.size - 1 - i].part == child
-  }
 }
 
 // Each of the task's copies ends where the one to its right can start.
@@ -309,7 +305,6 @@ proof fn first_spot_has_room(
     and problem.document.ends[node] <= limit
     and node < children_start(problem, part, problem.document.ends[node])
 
-  first_spot_finishes_first(problem, spots, part, from, next, last_fit(problem, part, limit))
   if next is some(node) {
     fits_until_start(problem, part + 1, problem.pattern.ends[part], problem.document.ends[node])
   }
@@ -320,11 +315,8 @@ proof fn closing_is_sound(problem: Problem, before: Progress, after: Progress, t
   require every task in tasks { task.parent < before.draft.current }
   claim is_sound(problem, after, tasks)
 
-  prove after.is_written(problem)
   prove after.keeps_shape(problem)
-  prove every task in tasks { after.has_room_for(problem, task) } by {
-    prove before.has_room_for(problem, task)
-  }
+  prove every task in tasks { after.has_room_for(problem, task) }
 }
 
 proof fn top_task_is_first(problem: Problem, progress: Progress, rest: [Task], task: Task) {
@@ -333,9 +325,6 @@ proof fn top_task_is_first(problem: Problem, progress: Progress, rest: [Task], t
   claim every later in rest {
     progress.has_room_for(problem, later) and task.is_before(problem, later)
   }
-
-  prove (rest + [task])[rest.size] == task
-  prove every i in 0..rest.size { (rest + [task])[i] == rest[i] }
 }
 
 proof fn counting_is_sound(
@@ -354,12 +343,8 @@ proof fn counting_is_sound(
   claim is_sound(problem, progress, tasks)
 
   top_task_is_first(problem, progress, rest, task)
-  prove every i in 0..tasks.size { progress.has_room_for(problem, tasks[i]) } by {
-    cases i < rest.size
-  }
 
   prove are_stacked(problem, tasks)
-  prove if problem.roles[task.part].mark.is_required { tasks.size > rest.size }
   counting_keeps_tasks(problem, progress, rest, task, tasks)
 }
 
@@ -380,12 +365,6 @@ proof fn counting_keeps_tasks(
       }
     }
   }
-
-  prove if tasks.size > rest.size {
-    tasks[rest.size].part == task.part and has_task(tasks, task.parent, task.part)
-  }
-
-  prove every i in 0..rest.size { tasks[i] == (rest + [task])[i] }
 }
 
 // The children's rooms are side by side, within the room of their parent's core.
@@ -425,11 +404,8 @@ proof fn placing_is_sound(
   top_task_is_first(problem, before, rest, task)
   opening_keeps_shape(problem, before, after, task, end)
   plans_are_in_order(problem, tasks, rest, task.part, after.draft.current, end)
-  prove every i in 0..tasks.size { after.has_room_for(problem, tasks[i]) } by {
-    opening_keeps_room(problem, before, after, task, end, tasks[i])
-  }
+  prove every i in 0..tasks.size { after.has_room_for(problem, tasks[i]) }
 
-  prove are_stacked(problem, tasks)
   placing_keeps_tasks(problem, before, after, rest, task, tasks, end)
 }
 
@@ -445,29 +421,6 @@ proof fn opening_keeps_shape(
     before.has_room_for(problem, task)
   require after.has_opened(problem, before, task, end)
   claim after.is_written(problem) and after.keeps_shape(problem)
-
-  prove after.is_written(problem)
-}
-
-proof fn opening_keeps_room(
-  problem: Problem,
-  before: Progress,
-  after: Progress,
-  task: Task,
-  end: Size,
-  other: Task,
-) {
-  require before.is_written(problem), after.is_written(problem), before.has_room_for(problem, task)
-  require after.has_opened(problem, before, task, end)
-  require if other.parent == after.draft.current {
-    problem.pattern.is_child(other.part, task.part)
-      and after.from <= other.start(problem)
-      and other.limit <= end
-  } else {
-    before.has_room_for(problem, other) and task.is_before(problem, other)
-  }
-
-  claim after.has_room_for(problem, other)
 }
 
 proof fn placing_keeps_tasks(
@@ -493,13 +446,6 @@ proof fn placing_keeps_tasks(
       after.has_begun(tasks, before.parts.size, child)
     }
   }
-
-  prove after.parts[before.parts.size] == task.part
-    and after.draft.parents[before.parts.size] == task.parent
-  prove every i in 0..rest.size { tasks[i] == (rest + [task])[i] }
-  prove every at in 0..before.parts.size {
-    after.parts[at] == before.parts[at] and after.draft.parents[at] == before.draft.parents[at]
-  }
 }
 
 spec fn Progress.has_become(self, copies: Copies) -> Bool {
@@ -513,9 +459,6 @@ spec fn Progress.has_become(self, copies: Copies) -> Bool {
 proof fn finishing_is_sound(problem: Problem, progress: Progress, copies: Copies) {
   require is_sound(problem, progress, []), progress.has_become(copies)
   claim is_true_match(problem, copies)
-
-  prove copies.writes_out(problem.pattern, problem.roles)
-  prove copies.lies_in(problem.document, problem.roles)
 }
 
 // Returns a bound on the steps that some tasks can lead to. A task gives way to fewer than `most`
@@ -562,9 +505,7 @@ proof fn added_work(problem: Problem, rest: [Task], tasks: [Task], rank: Int) {
   claim work_left(problem, tasks)
     <= work_left(problem, rest) + (tasks.size - rest.size) * weight(problem, rank)
 
-  if tasks.size == rest.size {
-    prove tasks == rest
-  } else {
+  if tasks.size > rest.size {
     added_work(problem, rest, tasks[..tasks.size - 1], rank)
     weight_rises(problem, tasks[tasks.size - 1].rank(problem), rank)
   }
@@ -577,5 +518,4 @@ proof fn work_shrinks(problem: Problem, rest: [Task], task: Task, tasks: [Task])
   claim work_left(problem, tasks) < work_left(problem, rest + [task])
 
   added_work(problem, rest, tasks, task.rank(problem) - 1)
-  prove (rest + [task])[..rest.size] == rest
 }

@@ -38,7 +38,7 @@ pub type Problem {
   }
 
 // Returns a problem in which no part has any candidates yet.
-pub fn Problem.new(pattern: Shape, take roles: List<Role>, document: Shape) -> Problem {
+internal fn Problem.new(pattern: Shape, take roles: List<Role>, document: Shape) -> Problem {
   proved require roles.size == pattern.size()
   claim result.pattern.size() == pattern.size(), result.document.size() == document.size()
 
@@ -115,7 +115,7 @@ pub spec fn Problem.is_solved_by(self, all: [Match]) -> Bool {
 }
 
 // Returns a match for each of the smallest branches that contain the pattern.
-pub fn Problem.solve(self) -> List<Match> {
+internal fn Problem.solve(self) -> List<Match> {
   proved require @is_plain()
   claim @is_solved_by(result)
   claim never panics

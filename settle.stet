@@ -17,7 +17,7 @@ import ./search { Problem, is_first }
 import ./shape { Draft, Shape }
 
 // Returns the copies in each of the smallest branches that contain the pattern's core.
-pub fn all_copies(problem: Problem) -> List<Copies> {
+internal fn all_copies(problem: Problem) -> List<Copies> {
   proved require are_allowed(problem.roles, problem.pattern)
   claim every copies in result { is_best_match(problem, copies) }
   claim every i in 0..result.size {

@@ -30,7 +30,12 @@ for example in $(seq "$(grep -c '^```stet$' "$package/README.md")"); do
   block text "$example" >> "$work/expected"
   test -s "$work/expected"
 
-  stet release
+  stet release > "$work/report" 2>&1 || { cat "$work/report"; exit 1; }
+
+  # A `proved require` on a `pub` function makes each user's release prove our claims again, which
+  # can take minutes. Such a function has to be `internal`.
+  if grep '^Proved' "$work/report"; then exit 1; fi
+
   out/main > "$work/printed"
   diff "$work/expected" "$work/printed"
 done

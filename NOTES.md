@@ -5,7 +5,8 @@ None.
 
 ## Rules that must always hold
 For a pattern with marks or groups, rules 1, 2 and 6 are about the pattern written out with a
-result's copies, and rules 3 to 5 are about its core.
+result's copies, and rules 3 to 5 are about its core. A limit only cuts the list of results short, so
+rules 3, 5 and 9 are about the whole list.
 
 1. Every part of my pattern gets a node of its own, and that node passed my test.
 2. The matched nodes have exactly my pattern's ancestry and left-to-right order.
@@ -18,6 +19,12 @@ result's copies, and rules 3 to 5 are about its core.
 8. Nothing is left behind: no further copy that a mark allows could be added to a result while its
    other nodes stay where they are.
 9. I get one result for each branch that my pattern's core gives, and no others.
+10. With a limit, I get the first results of the whole list: as many as my limit, or as many as
+    there are if that's fewer.
+11. When the limit is reached, my test is never asked about a node beyond twice the count of nodes
+    up to the end of my last result's branch. With a limit of 0, it's never called.
+12. My test is called at most once for each node and part. If a call fails, the search fails in the
+    same way.
 
 ## Other rules
 - A tree always has exactly one root, so there's no empty pattern or document. To search several
@@ -28,3 +35,5 @@ result's copies, and rules 3 to 5 are about its core.
   the group that it's in.
 - A pattern is refused whatever the document, before the test is first called, and even if the fault
   is under an optional part. Of several faults, the first as written is reported.
+- A call of the test that fails while the search is reading ahead fails the search too, even though
+  the results that were asked for lie before that node.

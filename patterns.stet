@@ -58,11 +58,12 @@ BadPattern is Shown {
 // room for all that's required or already counted. A group's copies are counted before its members.
 //
 // `matches(part, node)` is called once for each pair, and never for a group. If it fails, then so
-// does the search.
+// does the search. A `limit` stops it early, as it does `find`.
 pub fn find_copies<Part, Node, E>(
   pattern: Pattern<Part>,
   document: Tree<Node>,
   matches: fn(Part, Node) -> Bool fails E,
+  limit: Size? = none,
 ) -> List<Occurrence> fails BadPattern | E {
   claim if not is_allowed(pattern) { fails }
   claim if succeeds {
@@ -91,10 +92,11 @@ pub fn find_copies<Part, Node, E>(
     }
   }
 
-  problem = problem_of(pattern, document, matches)
+  problem = problem_of(pattern, document, matches, limit)
   shape = Frozen.of(pattern.shape)
   var roots = List<Occurrence>()
-  results = all_copies(problem)
+  var results = all_copies(problem)
+  if limit is some(most) { results.truncate(most) }
   spec settled = results
   for done, copies in take results {
     invariant roots.size == done
@@ -217,11 +219,12 @@ fn checked_roles<T>(pattern: Pattern<T>) -> List<Role> fails BadPattern {
   roles
 }
 
-// Checks the pattern, and then asks the test about each pair of a part and a node.
+// Checks the pattern, and then asks the test about each part and node, as far as the limit needs.
 fn problem_of<Part, Node, E>(
   pattern: Pattern<Part>,
   document: Tree<Node>,
   matches: fn(Part, Node) -> Bool fails E,
+  limit: Size?,
 ) -> Problem fails BadPattern | E {
   claim if succeeds {
     is_allowed(pattern)
@@ -229,12 +232,14 @@ fn problem_of<Part, Node, E>(
   }
 
   var problem = Problem(pattern.shape, checked_roles(pattern), document.shape)
-  for node in 0..document.size() {
-    for part in 0..pattern.size() {
-      invariant has_marked_answers(problem, pattern, document, matches, node, part)
+  while problem.advance(limit) is some(from) {
+    for node in from..problem.horizon {
+      for part in 0..pattern.size() {
+        invariant has_marked_answers(problem, pattern, document, matches, node, part)
 
-      if pattern.value(part) is :part(_, value) and matches(value, document.value(node)) {
-        problem.allow(part, node)
+        if pattern.value(part) is :part(_, value) and matches(value, document.value(node)) {
+          problem.allow(part, node)
+        }
       }
     }
   }

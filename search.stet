@@ -9,6 +9,10 @@
 // If the pattern has marks or groups, only a part's *core* has to fit. That leaves out whatever is
 // optional below the part, has one copy of whatever repeats, and puts each group's members in its
 // place.
+//
+// Whether a node is a spot depends only on its own branch. So a search with a limit can look at
+// just the nodes before some *horizon*, and the spots that end by then are the whole document's
+// first.
 
 part proofs/search
 
@@ -23,17 +27,19 @@ pub data Match { nodes: List<Size> } where nodes.size >= 1
 // Returns the root of the branch, which is the node that the pattern's root matched.
 pub fn Match.branch(self) -> Size { @nodes[0] }
 
-// `candidates[part]` has the nodes that passed the user's test for that part.
+// `candidates[part]` has the nodes before the horizon that passed the user's test for that part.
 pub type Problem {
   pub readonly pattern: read Shape,
   pub readonly roles: List<Role>,
   pub readonly document: read Shape,
+  pub readonly horizon: Size,
   pub readonly candidates: List<BitSet>,
 }
   claim @candidates.size == @pattern.size() and @roles.size == @pattern.size()
+  claim @horizon <= @document.size()
   claim every part in 0..@candidates.size {
     every node: Int {
-      if @candidates[part].has(node) { 0 <= node < @document.size() }
+      if @candidates[part].has(node) { 0 <= node < @horizon }
     }
   }
 
@@ -42,20 +48,48 @@ internal fn Problem.new(pattern: Shape, take roles: List<Role>, document: Shape)
   proved require roles.size == pattern.size()
   claim result.pattern.size() == pattern.size(), result.document.size() == document.size()
 
-  candidates = List.filled_by(pattern.size(), _ => no_nodes(document))
-  Problem { pattern, roles, document, candidates }
+  candidates = List.filled(pattern.size(), BitSet.new())
+  Problem { pattern, roles, document, horizon: 0, candidates }
 }
 
-// Returns an empty set with room for each of the document's nodes. One that grew as they were added
+// Returns an empty set with room for each node before the horizon. One that grew as they were added
 // would keep doubling, and could take twice the memory.
-fn no_nodes(document: Shape) -> BitSet {
+fn no_nodes(horizon: Size) -> BitSet {
   claim every node: Int { not result.has(node) }
 
-  BitSet.of_words(List.filled(document.size().ceil_div(64), u64(0)))
+  BitSet.of_words(List.filled(horizon.ceil_div(64), u64(0)))
+}
+
+// Moves the horizon on, and returns where it was. The caller then adds the candidates between the
+// two. It returns none if there are no more nodes, or the first `limit` results are already
+// certain.
+pub fn Problem.advance(edit self, limit: Size?) -> Size? {
+  from = @horizon
+  if from == @document.size() or (limit is some(most) and @has_results(most)) { return none }
+
+  // The last result that's wanted ends after `from`, so doubling reads less than twice as far as
+  // that needs. It also means that all the earlier rounds together cost no more than the last.
+  horizon = if limit is none { @document.size() } else { min(2 * from + 1, @document.size()) }
+  for edit nodes in @candidates {
+    var wider = no_nodes(horizon)
+    wider.add_all(nodes)
+    nodes = wider
+  }
+
+  @horizon = horizon
+  from
+}
+
+// Whether this many of the root's spots end by the horizon. One that ends later can't be counted,
+// as the rest of its branch may have a smaller match, or more copies.
+fn Problem.has_results(self, count: Size) -> Bool {
+  if count == 0 { return true }
+  branches = @all_spots()[0].list()
+  count <= branches.size and @document.ends[branches[count - 1]] <= @horizon
 }
 
 pub fn Problem.allow(edit self, part: Size, node: Size) {
-  require part < @pattern.size(), node < @document.size()
+  require part < @pattern.size(), node < @horizon
 
   @candidates[part].add(node)
 }
@@ -179,7 +213,7 @@ fn Problem.spots_of(self, part: Size, spots: [BitSet], edit gaps: [Gap?]) -> Bit
   claim every node: Int { result.has(node) == @is_spot(part, node) }
   claim are_true(gaps, spots), every earlier in 0..=part { gaps[earlier] == (old gaps)[earlier] }
 
-  var found = no_nodes(@document), latest: Size? = none, from: Size = 0
+  var found = no_nodes(@horizon), latest: Size? = none, from: Size = 0
   while @candidates[part].first_from(from) is some(node) {
     decreases @document.size() - from
 

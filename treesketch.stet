@@ -21,10 +21,14 @@ pub type Match = search.Match
 //
 // `matches(part, node)` says whether a node of the document may stand for a part of the pattern.
 // It's called once for each pair, and if it fails, then so does the search.
+//
+// With a `limit`, it returns only that many of the first matches, and stops calling `matches` once
+// it has them. If the last one's branch ends after n nodes, it asks about none beyond the first 2n.
 pub fn find<Part, Node, E>(
   pattern: Tree<Part>,
   document: Tree<Node>,
   matches: fn(Part, Node) -> Bool fails E,
+  limit: Size? = none,
 ) -> List<Match> fails E {
   claim if succeeds {
     every found in result { is_match(pattern, document, matches, found.nodes) }
@@ -45,15 +49,19 @@ pub fn find<Part, Node, E>(
   }
 
   var problem = Problem(pattern.shape, List.filled(pattern.size(), Role {}), document.shape)
-  for node in 0..document.size() {
-    for part in 0..pattern.size() {
-      invariant has_answers(problem, pattern, document, matches, node, part)
+  while problem.advance(limit) is some(from) {
+    for node in from..problem.horizon {
+      for part in 0..pattern.size() {
+        invariant has_answers(problem, pattern, document, matches, node, part)
 
-      if matches(pattern.value(part), document.value(node)) { problem.allow(part, node) }
+        if matches(pattern.value(part), document.value(node)) { problem.allow(part, node) }
+      }
     }
   }
 
-  problem.solve()
+  var all = problem.solve()
+  if limit is some(most) { all.truncate(most) }
+  all
 }
 
 // An ordered tree, for a pattern or a document. A node is named by its number in document order:

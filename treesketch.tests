@@ -32,7 +32,7 @@ test "a group's required member may repeat, or be a group" {
 fn spots(pattern: Str, document: Str) -> List<List<Size>> {
   parts = sketch(pattern)
   nodes = tree(document)
-  problem_of(parts, nodes, (part, node) => part == node).all_spots().map(set => set.list())
+  problem_of(parts, nodes, (part, node) => part == node, none).all_spots().map(set => set.list())
 }
 
 test "a part's spots are where its own core fits" {

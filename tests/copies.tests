@@ -2,9 +2,9 @@ import treesketch { BadPattern, Occurrence, Pattern, find_copies }
 import ./notation { sketch, tree }
 
 // Writes each result as its pattern would be written, with a label and a node for each copy.
-fn found(pattern: Str, document: Str) -> List<Text> {
+fn found(pattern: Str, document: Str, limit: Size? = none) -> List<Text> {
   parts = sketch(pattern)
-  find_copies(parts, tree(document), (part, node) => part == node)
+  find_copies(parts, tree(document), (part, node) => part == node, limit)
     .map(root => written(parts, 0, root))
 }
 
@@ -67,6 +67,15 @@ test "the core chooses" {
   expect found("s(h p?)", "s(s(h) p)") == ["s1(h2)"]
   expect found("s(d(h p?))", "s(d(h) d(h p))") == ["s0(d1(h2))"]
   expect found("s(h p+)", "s(h)").is_empty()
+}
+
+test "a limit gives the first few results" {
+  expect found("s(h p? p)", "b(s(h p p) s(h p) s(h p))", limit: 2) == ["s1(h2 p3 p4)", "s5(h6 p7)"]
+}
+
+test "a limit loses no copies from the end of the last result" {
+  gap = each(0..40)
+  expect found("s(h p*)", "b(s(h {"x ".repeat(gap)}p) s(h))", limit: 1) == ["s1(h2 p{gap + 3})"]
 }
 
 test "a refusal says why, and comes before the test is called" {

@@ -47,7 +47,7 @@ pub fn Sample.searched(self) -> List<List<Entry>> {
     .map(root => @entries(0, root))
 }
 
-fn Sample.entries(self, part: Int, occurrence: Occurrence) -> List<Entry> {
+pub fn Sample.entries(self, part: Int, occurrence: Occurrence) -> List<Entry> {
   var entries: List<Entry> = [Entry { part, node: occurrence.node().map(Int) }]
   for child in @pattern.children(part) {
     for inner in occurrence.copies(child) { entries.append(@entries(child, inner)) }

@@ -1,7 +1,7 @@
 // README.md says that a search takes two bits for each pair of a part and a node, and about 128
 // bytes for each part, besides its results. This counts all that it asks for, even if that's freed.
 import sim
-import treesketch { Tree, find }
+import treesketch { Tree, find, find_copies, one }
 import ./samples { numbered_tree }
 
 fn wide(size: Size) -> Tree<Int> { numbered_tree(List.filled_by(size, node => min(node, 1))) }
@@ -19,4 +19,20 @@ test "a search takes two bits of memory for each pair" {
   bytes = sim.bytes_allocated(() => { count = find(pattern, document, (_, _) => true).size })
   expect count == 1
   expect bytes <= parts * nodes * 2 / 8 + parts * 128 + 256
+}
+
+fn bytes_for_ten_results(nodes: Size) -> Int {
+  document = wide(nodes)
+  var count = 0
+  bytes = sim.bytes_allocated(() => {
+    count += find(Tree(0), document, (_, _) => true, limit: 10).size
+    count += find_copies(one(0), document, (_, _) => true, limit: 10).size
+  })
+
+  expect count == 20
+  bytes
+}
+
+test "a search that stops at its limit takes no memory for the rest of the document" {
+  expect bytes_for_ten_results(65_537) == bytes_for_ten_results(100)
 }

@@ -1,0 +1,84 @@
+// Gives both searches a limit on documents of millions of nodes. It checks every node of each
+// result, how far and how often the test was asked, and how long the search took.
+import treesketch { Builder, Tree, find, find_copies, one, repeated }
+
+const records = 500_000
+
+data WrongAnswer { case: Text }
+data AskedTooFar { case: Text, node: Int }
+data AskedTwice { case: Text, node: Int }
+data TooSlow { case: Text }
+
+data Element { label: Char, number: Size }
+
+// Reads a page such as "s(hp)s(h)", and puts it in a b.
+fn page_of(text: Str) -> Tree<Element> {
+  var builder = Builder(Element { label: 'b', number: 0 }), number: Size = 1
+  labels = text.char_list()
+  for at, label in labels {
+    if label == ')' { builder.close() }
+    if label is '(' | ')' { continue }
+    builder.open(Element { label, number })
+    if labels.get(at + 1) != '(' { builder.close() }
+    number += 1
+  }
+
+  builder.finish()
+}
+
+// Searches for s(h p) by `find`, or for s(h p+) by `find_copies`. A part's value is its number.
+fn search<E>(
+  page: Tree<Element>,
+  is_marked: Bool,
+  limit: Size,
+  matches: fn(Int, Element) -> Bool fails E,
+) -> List<List<Size>> {
+  if not is_marked {
+    return find(Tree(0, [Tree(1), Tree(2)]), page, matches, limit).map(found => found.nodes)
+  }
+
+  find_copies(one(0, [one(1), repeated(2)]), page, matches, limit)
+    .map(root => ([root] + root.copies(1) + root.copies(2)).filter_map(inner => inner.node()))
+}
+
+fn check(name: Str, page: Tree<Element>, limit: Size, expected: [List<Size>]) {
+  allowed = if expected.size == limit { 2 * page.end(expected[limit - 1][0]) } else { page.size() }
+  for is_marked in [false, true] {
+    case = "{name}, by {if is_marked { "find_copies" } else { "find" }}"
+    var asked = List.filled(page.size(), [false; 3])
+    start = Clock.monotonic()
+    found = search(page, is_marked, limit, (part, element) => {
+      node = element.number
+      if node >= allowed { fail AskedTooFar { case, node } }
+      if replace(edit asked[node][part], true) { fail AskedTwice { case, node } }
+      element.label == ['s', 'h', 'p'][part]
+    })
+
+    took = Clock.monotonic() - start
+    Console.print("{case}: {took.micros()} us")
+    if found != expected { fail WrongAnswer { case } }
+    if took > 10s { fail TooSlow { case } }
+  }
+}
+
+fn first_offers(count: Size) -> List<List<Size>> {
+  List.filled_by(count, i => [3 * i + 1, 3 * i + 2, 3 * i + 3])
+}
+
+fn main() {
+  offers = page_of("s(hp)".repeat(records))
+  check("the first ten", offers, 10, first_offers(10))
+  check("the first third", offers, records / 3, first_offers(records / 3))
+  check("fewer than the limit", offers, records + 1, first_offers(records))
+
+  late = page_of("s(h)".repeat(records) + "s(hp)")
+  check("a late result", late, 1, [[1_000_001, 1_000_002, 1_000_003]])
+
+  // Each section looks like a result, until the one inside it has been read.
+  nested = page_of("s(hp".repeat(records) + ")".repeat(records))
+  check("ever smaller branches", nested, 1, [[3 * records - 2, 3 * records - 1, 3 * records]])
+
+  // The outer section passes the root's test, and doesn't end until the page does.
+  wrapped = page_of("s({"s(hp)".repeat(records)})")
+  check("a wrapped page", wrapped, 1, [[2, 3, 4]])
+}

@@ -72,7 +72,7 @@ pub fn Problem.advance(edit self, limit: Size?) -> Size? {
   horizon = if limit is none { @document.size() } else { min(2 * from + 1, @document.size()) }
   for edit nodes in @candidates {
     var wider = no_nodes(horizon)
-    wider.add_all(nodes)
+    if from > 0 { wider.add_all(nodes) }
     nodes = wider
   }
 

@@ -95,6 +95,15 @@ pub spec fn Copies.is_no_deeper_than(self, results: [Copies], document: Shape) -
   }
 }
 
+// Whether all the results end before this one's branch starts.
+pub spec fn Copies.is_right_of(self, results: [Copies], document: Shape) -> Bool {
+  opaque
+
+  every other in results {
+    other.branch() < document.size() and document.ends[other.branch()] <= @branch()
+  }
+}
+
 // Whether this has the same copies in the same branch as the other, and the first of them that has
 // a different node finishes earlier here.
 pub spec fn Copies.finishes_before(self, other: Copies, document: Shape) -> Bool {

@@ -78,12 +78,22 @@ pub fn find_copies<Part, Node, E>(
     }
   }
 
-  // Any match at all, with any counts, has a result within its branch, and has none above it. It
-  // doesn't finish sooner than a result, and isn't one with a copy added.
+  claim if succeeds and limit is some(most) { result.size <= most }
+
+  // Only reaching the limit can keep a failure of the test from being met.
+  claim if succeeds and result.size != limit {
+    are_answered(pattern, document, matches, document.size(), 0)
+  }
+
+  // Any match at all, with any counts, has a result within its branch and none above it, unless the
+  // limit was reached to its left. It doesn't finish sooner than a result, and isn't one with a
+  // copy added.
   claim if succeeds {
     every rival: Copies {
       if is_written_match(pattern, document, matches, rival) {
-        rival.is_no_deeper_than(result.map(root => root.all.value), document.shape)
+        (rival.is_no_deeper_than(result.map(root => root.all.value), document.shape)
+            or (result.size == limit
+              and rival.is_right_of(result.map(root => root.all.value), document.shape)))
           and every root in result {
             not rival.finishes_before(root.all.value, document.shape)
               and not rival.adds_to(root.all.value)
@@ -96,7 +106,9 @@ pub fn find_copies<Part, Node, E>(
   shape = Frozen.of(pattern.shape)
   var roots = List<Occurrence>()
   var results = all_copies(problem)
+  spec solved = results
   if limit is some(most) { results.truncate(most) }
+  proof settle.first_copies_are_final(problem, limit, solved, results)
   spec settled = results
   for done, copies in take results {
     invariant roots.size == done
@@ -114,7 +126,13 @@ pub fn find_copies<Part, Node, E>(
 
   prove identical(roots.map(root => root.all.value), settled)
   prove every copies: Copies {
-    is_written_match(pattern, document, matches, copies) == is_true_match(problem, copies)
+    if is_true_match(problem, copies) { is_written_match(pattern, document, matches, copies) }
+  }
+
+  prove every copies: Copies {
+    if is_written_match(pattern, document, matches, copies) {
+      settle.may_be_true_match(problem, copies)
+    }
   }
 
   roots
@@ -228,14 +246,21 @@ fn problem_of<Part, Node, E>(
 ) -> Problem fails BadPattern | E {
   claim if succeeds {
     is_allowed(pattern)
-      and has_marked_answers(result, pattern, document, matches, document.size(), 0)
+      and has_marked_answers(result, pattern, document, matches, result.horizon, 0)
+      and are_answered(pattern, document, matches, result.horizon, 0)
+      and result.has_read_enough(limit)
   }
 
   var problem = Problem(pattern.shape, checked_roles(pattern), document.shape)
   while problem.advance(limit) is some(from) {
+    invariant has_marked_answers(problem, pattern, document, matches, problem.horizon, 0)
+    invariant are_answered(pattern, document, matches, problem.horizon, 0)
+    decreases document.size() - problem.horizon
+
     for node in from..problem.horizon {
       for part in 0..pattern.size() {
         invariant has_marked_answers(problem, pattern, document, matches, node, part)
+        invariant are_answered(pattern, document, matches, node, part)
 
         if pattern.value(part) is :part(_, value) and matches(value, document.value(node)) {
           problem.allow(part, node)
@@ -285,6 +310,24 @@ spec fn passes<Part, Node, E>(
   require part < pattern.size(), node < document.size()
 
   pattern.value(part) is :part(_, value) and matches(value, document.value(node)) returns true
+}
+
+// Whether the test fails for none of the pairs that come before this one.
+spec fn are_answered<Part, Node, E>(
+  pattern: Pattern<Part>,
+  document: Tree<Node>,
+  matches: fn(Part, Node) -> Bool fails E,
+  next_node: Int,
+  next_part: Int,
+) -> Bool {
+  every node in 0..document.size() {
+    every part in 0..pattern.size() {
+      if (node < next_node or (node == next_node and part < next_part))
+          and pattern.value(part) is :part(_, value) {
+        matches(value, document.value(node)) returns _
+      }
+    }
+  }
 }
 
 // `has_answers`, for a pattern with marks and groups.

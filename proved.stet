@@ -19,11 +19,12 @@ pub fn find_by_table(
   pattern: Tree<Int>,
   document: Tree<Int>,
   passing: Set<(Int, Int)>,
+  limit: Size?,
 ) -> List<Match> {
   claim never panics
   claim terminates
 
-  find(pattern, document, (part, node) => passing.has((part, node)))
+  find(pattern, document, (part, node) => passing.has((part, node)), limit)
 }
 
 pub data NoAnswer { part: Int, node: Int }
@@ -33,18 +34,25 @@ pub fn find_by_partial_table(
   pattern: Tree<Int>,
   document: Tree<Int>,
   answers: Map<(Int, Int), Bool>,
+  limit: Size?,
 ) -> List<Match> fails NoAnswer {
   claim never panics
   claim terminates
 
-  // The search passes on the test's own failure, and never hides one.
-  claim if fails NoAnswer { part, node } { not answers.has((part, node)) }
-  claim succeeds == every node in 0..document.size() {
+  spec has_all_answers = every node in 0..document.size() {
     every part in 0..pattern.size() { answers.has((pattern.value(part), document.value(node))) }
   }
 
-  find(pattern, document, (part, node) => answers.get((part, node))
-    else fail NoAnswer { part, node })
+  // The search passes on the test's own failure, and only misses one by reaching its limit.
+  claim if fails NoAnswer { part, node } { not answers.has((part, node)) }
+  claim if has_all_answers { succeeds } else { fails or result.size == limit }
+
+  find(
+    pattern,
+    document,
+    (part, node) => answers.get((part, node)) else fail NoAnswer { part, node },
+    limit,
+  )
 }
 
 // The same two, for `find_copies`.
@@ -52,32 +60,46 @@ pub fn find_copies_by_table(
   pattern: Pattern<Int>,
   document: Tree<Int>,
   passing: Set<(Int, Int)>,
+  limit: Size?,
 ) -> List<Occurrence> fails BadPattern {
   claim never panics
   claim terminates
   claim succeeds == treesketch.is_allowed(pattern)
 
-  find_copies(pattern, document, (part, node) => passing.has((part, node)))
+  find_copies(pattern, document, (part, node) => passing.has((part, node)), limit)
 }
 
 pub fn find_copies_by_partial_table(
   pattern: Pattern<Int>,
   document: Tree<Int>,
   answers: Map<(Int, Int), Bool>,
+  limit: Size?,
 ) -> List<Occurrence> fails BadPattern | NoAnswer {
   claim never panics
   claim terminates
   claim if fails NoAnswer { part, node } { not answers.has((part, node)) }
   claim if fails BadPattern(_) { not treesketch.is_allowed(pattern) }
-  claim succeeds
-    == (treesketch.is_allowed(pattern) and every node in 0..document.size() {
-      every part in 0..pattern.size() {
-        if pattern.value(part) is :part(_, value) { answers.has((value, document.value(node))) }
-      }
-    })
 
-  find_copies(pattern, document, (part, node) => answers.get((part, node))
-    else fail NoAnswer { part, node })
+  spec has_all_answers = every node in 0..document.size() {
+    every part in 0..pattern.size() {
+      if pattern.value(part) is :part(_, value) { answers.has((value, document.value(node))) }
+    }
+  }
+
+  claim if not treesketch.is_allowed(pattern) {
+    fails
+  } else if has_all_answers {
+    succeeds
+  } else {
+    fails or result.size == limit
+  }
+
+  find_copies(
+    pattern,
+    document,
+    (part, node) => answers.get((part, node)) else fail NoAnswer { part, node },
+    limit,
+  )
 }
 
 // A pattern is found in a document that's just like it, at the very same nodes. This claim isn't

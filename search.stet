@@ -14,7 +14,7 @@
 // just the nodes before some *horizon*, and the spots that end by then are the whole document's
 // first.
 
-part proofs/search
+part proofs/horizon, proofs/search
 
 import bitset { BitSet }
 import ./marks { Role }
@@ -34,9 +34,8 @@ pub type Problem {
   pub readonly document: read Shape,
   pub readonly horizon: Size,
   pub readonly candidates: List<BitSet>,
-}
+} where horizon <= document.size()
   claim @candidates.size == @pattern.size() and @roles.size == @pattern.size()
-  claim @horizon <= @document.size()
   claim every part in 0..@candidates.size {
     every node: Int {
       if @candidates[part].has(node) { 0 <= node < @horizon }
@@ -64,6 +63,14 @@ fn no_nodes(horizon: Size) -> BitSet {
 // two. It returns none if there are no more nodes, or the first `limit` results are already
 // certain.
 pub fn Problem.advance(edit self, limit: Size?) -> Size? {
+  claim @document.size() == (old self).document.size()
+  claim @agrees_before(old self, @document.size())
+  claim if result is some(start) {
+    start == old @horizon and start < @horizon
+  } else {
+    @horizon == old @horizon and @has_read_enough(limit)
+  }
+
   from = @horizon
   if from == @document.size() or (limit is some(most) and @has_results(most)) { return none }
 
@@ -83,8 +90,11 @@ pub fn Problem.advance(edit self, limit: Size?) -> Size? {
 // Whether this many of the root's spots end by the horizon. One that ends later can't be counted,
 // as the rest of its branch may have a smaller match, or more copies.
 fn Problem.has_results(self, count: Size) -> Bool {
+  claim result == @has_results_by(count, @horizon)
+
   if count == 0 { return true }
   branches = @all_spots()[0].list()
+  proof spots_are_branches(self, branches)
   count <= branches.size and @document.ends[branches[count - 1]] <= @horizon
 }
 
@@ -92,6 +102,29 @@ pub fn Problem.allow(edit self, part: Size, node: Size) {
   require part < @pattern.size(), node < @horizon
 
   @candidates[part].add(node)
+}
+
+// Whether the two are the same problem, but for their candidates from `stop` on.
+pub spec fn Problem.agrees_before(self, other: Problem, stop: Int) -> Bool {
+  identical(@pattern, other.pattern)
+    and @roles == other.roles
+    and identical(@document, other.document)
+    and every part in 0..@pattern.size() {
+      every node in 0..stop {
+        @candidates[part].has(node) == other.candidates[part].has(node)
+      }
+    }
+}
+
+// Returns the root's spots, in order.
+pub spec fn Problem.branches(self) -> [Size] { @branches_before(@document.size()) }
+
+pub spec fn Problem.has_results_by(self, count: Size, stop: Int) -> Bool {
+  count == 0 or (count <= @branches().size and @document.ends[@branches()[count - 1]] <= stop)
+}
+
+pub spec fn Problem.has_read_enough(self, limit: Size?) -> Bool {
+  @horizon == @document.size() or (limit is some(most) and @has_results_by(most, @horizon))
 }
 
 // Whether the pattern is its own core.
@@ -152,11 +185,14 @@ pub spec fn Problem.is_solved_by(self, all: [Match]) -> Bool {
 internal fn Problem.solve(self) -> List<Match> {
   proved require @is_plain()
   claim @is_solved_by(result)
+  claim result.size == @branches().size,
+    every i, found in result { found.branch() == @branches()[i] }
   claim never panics
   claim terminates
 
   spots = @all_spots()
   branches = spots[0].list()
+  proof spots_are_branches(self, branches)
   var all = List<Match>()
   for done, branch in branches {
     invariant all.size == done

@@ -20,6 +20,8 @@ import ./shape { Draft, Shape }
 internal fn all_copies(problem: Problem) -> List<Copies> {
   proved require are_allowed(problem.roles, problem.pattern)
   claim every copies in result { is_best_match(problem, copies) }
+  claim result.size == problem.branches().size,
+    every i, copies in result { copies.branch() == problem.branches()[i] }
   claim every i in 0..result.size {
     every j in i + 1..result.size {
       problem.document.ends[result[i].branch()] <= result[j].branch()
@@ -41,6 +43,7 @@ internal fn all_copies(problem: Problem) -> List<Copies> {
   }
 
   branches = guide.spots[0].list()
+  proof search.spots_are_branches(problem, branches)
   var all = List<Copies>()
   for done, branch in branches {
     invariant all.size == done

@@ -36,23 +36,43 @@ pub fn find<Part, Node, E>(
 
   claim if succeeds { are_in_order(document, result) }
 
-  // Any match at all has a result within its branch, has none above it, and doesn't finish sooner.
+  claim if succeeds and limit is some(most) { result.size <= most }
+
+  // Only reaching the limit can keep a failure of the test from being met.
+  claim if succeeds and result.size != limit {
+    never_fails_before(pattern, document, matches, document.size())
+  }
+
+  // Any match at all has a result within its branch, unless the limit was reached to its left. It
+  // has no result above it, and doesn't finish sooner.
   claim if succeeds {
     every rival: List<Size> {
       if is_match(pattern, document, matches, rival) {
-        has_one_within(document, result, rival[0]) and every found in result {
-          not document.is_above(found.branch(), rival[0])
-            and finishes_no_later(pattern, document, found.nodes, rival)
-        }
+        (has_one_within(document, result, rival[0])
+            or (result.size == limit
+              and every found in result { document.is_left_of(found.branch(), rival[0]) }))
+          and every found in result {
+            not document.is_above(found.branch(), rival[0])
+              and finishes_no_later(pattern, document, found.nodes, rival)
+          }
       }
     }
   }
 
   var problem = Problem(pattern.shape, List.filled(pattern.size(), Role {}), document.shape)
   while problem.advance(limit) is some(from) {
+    invariant has_answers(problem, pattern, document, matches, problem.horizon, 0)
+    invariant never_fails_before(pattern, document, matches, problem.horizon)
+    decreases document.size() - problem.horizon
+
     for node in from..problem.horizon {
+      invariant never_fails_before(pattern, document, matches, node)
+
       for part in 0..pattern.size() {
         invariant has_answers(problem, pattern, document, matches, node, part)
+        invariant every earlier in 0..part {
+          matches(pattern.value(earlier), document.value(node)) returns _
+        }
 
         if matches(pattern.value(part), document.value(node)) { problem.allow(part, node) }
       }
@@ -60,7 +80,13 @@ pub fn find<Part, Node, E>(
   }
 
   var all = problem.solve()
+  spec solved = all
   if limit is some(most) { all.truncate(most) }
+  proof search.first_matches_are_final(problem, limit, solved, all)
+  prove every rival: List<Size> {
+    if is_match(pattern, document, matches, rival) { problem.may_match(rival) }
+  }
+
   all
 }
 
@@ -419,6 +445,19 @@ pub spec fn finishes_no_later<Part, Node>(
         or document.is_left_of(nodes[part], rival[part])
         or document.is_above(rival[part], nodes[part])
     }
+  }
+}
+
+pub spec fn never_fails_before<Part, Node, E>(
+  pattern: Tree<Part>,
+  document: Tree<Node>,
+  matches: fn(Part, Node) -> Bool fails E,
+  stop: Size,
+) -> Bool {
+  require stop <= document.size()
+
+  every node in 0..stop {
+    every part in 0..pattern.size() { matches(pattern.value(part), document.value(node)) returns _ }
   }
 }
 

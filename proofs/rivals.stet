@@ -233,3 +233,55 @@ proof fn finishing_is_best(problem: Problem, progress: Progress, copies: Copies)
     }
   }
 }
+
+// Whether the copies would be a true match, if their nodes past the horizon passed the test.
+pub spec fn may_be_true_match(problem: Problem, copies: Copies) -> Bool {
+  opaque
+
+  copies.writes_out(problem.pattern, problem.roles)
+    and copies.lies_in(problem.document, problem.roles)
+    and copies.nodes[0] is not none
+    and every at in 0..copies.parts.size {
+      if copies.nodes[at] is some(node) and node < problem.horizon {
+        problem.candidates[copies.parts[at]].has(node)
+      }
+    }
+}
+
+// A rival that could displace a result is within that result's branch, so it ends by the horizon
+// too.
+internal proof fn first_copies_are_final(
+  problem: Problem,
+  limit: Size?,
+  all: [Copies],
+  kept: [Copies],
+) {
+  require problem.has_read_enough(limit), every copies in all { is_best_match(problem, copies) }
+  require all.size == problem.branches().size,
+    every i, copies in all { copies.branch() == problem.branches()[i] }
+  require every rival: Copies {
+    if is_true_match(problem, rival) { rival.is_no_deeper_than(all, problem.document) }
+  }
+
+  require identical(kept, all[..min(all.size, limit else all.size)])
+  claim every rival: Copies {
+    if may_be_true_match(problem, rival) {
+      (rival.is_no_deeper_than(kept, problem.document)
+          or (kept.size == limit and rival.is_right_of(kept, problem.document)))
+        and every copies in kept {
+          not rival.finishes_before(copies, problem.document) and not rival.adds_to(copies)
+        }
+    }
+  } by {
+    ends = problem.document.ends
+    search.kept_branches_are_read(problem, limit)
+    prove every copies in kept { ends[copies.branch()] <= problem.horizon }
+    prove rival.branch() < problem.document.size()
+    prove if ends[rival.branch()] <= problem.horizon { is_true_match(problem, rival) }
+    prove every copies in kept {
+      if rival.finishes_before(copies, problem.document) or rival.adds_to(copies) {
+        rival.branch() == copies.branch()
+      }
+    }
+  }
+}

@@ -1,0 +1,142 @@
+// Why the nodes past the horizon can't change a result that ends by it. Nothing here is compiled.
+
+part of search
+
+// Returns the root's spots that start before `stop`.
+spec fn Problem.branches_before(self, stop: Size) -> [Size] {
+  decreases stop
+  claim every node in result { node < stop and @is_spot(0, node) }
+  claim every node in 0..stop {
+    if @is_spot(0, node) { result.has(node) }
+  }
+
+  claim ascend(result)
+
+  if stop == 0 { return [] }
+  earlier = @branches_before(stop - 1)
+  if @is_spot(0, stop - 1) { earlier + [stop - 1] } else { earlier }
+}
+
+spec fn ascend(nodes: [Size]) -> Bool {
+  every i in 0..nodes.size {
+    every j in i + 1..nodes.size { nodes[i] < nodes[j] }
+  }
+}
+
+// If two ascending lists have the same numbers up to one of them, they have it at the same place.
+proof fn ascents_agree(first: [Size], second: [Size], at: Int) {
+  require ascend(first), ascend(second), 0 <= at < first.size
+  require every i in 0..=at { second.has(first[i]) }
+  require every node in second {
+    if node <= first[at] { first.has(node) }
+  }
+
+  decreases at
+  claim at < second.size and second[at] == first[at]
+
+  if at > 0 { ascents_agree(first, second, at - 1) }
+  prove second.has(first[at])
+  prove at < second.size and second[at] <= first[at]
+  prove first.has(second[at])
+}
+
+internal proof fn spots_are_branches(problem: Problem, spots: [Size]) {
+  require every node: Size { spots.has(node) == problem.is_spot(0, node) }
+  require every i in 1..spots.size { spots[i - 1] < spots[i] }
+  claim spots == problem.branches()
+
+  branches = problem.branches()
+  prove ascend(spots)
+  prove every at in 0..spots.size { at < branches.size and branches[at] == spots[at] } by {
+    ascents_agree(spots, branches, at)
+  }
+
+  if branches.size > 0 { ascents_agree(branches, spots, branches.size - 1) }
+}
+
+// The results that are kept end by the horizon.
+internal proof fn kept_branches_are_read(problem: Problem, limit: Size?) {
+  require problem.has_read_enough(limit)
+  claim every i, branch in problem.branches() {
+    if i < (limit else problem.branches().size) { problem.document.ends[branch] <= problem.horizon }
+  }
+}
+
+// Whether these nodes would be a match, if those past the horizon passed the test.
+pub spec fn Problem.may_match(self, nodes: [Size]) -> Bool {
+  nodes.size == @pattern.size()
+    and (every part, node in nodes {
+      node < @document.size() and (node >= @horizon or @candidates[part].has(node))
+    })
+    and @keeps_shape(nodes)
+}
+
+// A rival that shares a part's node with a match could lend it the nodes for that part's
+// descendants. Those are all before the horizon, so the earliest match has already been compared
+// with them.
+proof fn earliest_is_final(problem: Problem, nodes: List<Size>, rival: [Size], part: Int) {
+  require problem.is_match(nodes), problem.is_earliest(nodes), problem.may_match(rival)
+  require problem.document.ends[nodes[0]] <= problem.horizon, 0 < part < nodes.size
+  require rival[problem.pattern.parents[part]] == nodes[problem.pattern.parents[part]]
+  claim problem.document.ends[nodes[part]] <= rival[part]
+    or rival[part] <= nodes[part] < problem.document.ends[rival[part]]
+
+  parent = problem.pattern.parents[part]
+  stop = problem.pattern.ends[parent]
+  mixed = List.filled_by(nodes.size, at => if parent <= at < stop { rival[at] } else { nodes[at] })
+  prove every at in parent..stop {
+    nodes[parent] <= rival[at] < problem.document.ends[nodes[parent]]
+  }
+
+  prove problem.document.ends[nodes[parent]] <= problem.horizon
+  prove problem.keeps_shape(mixed)
+  prove problem.is_match(mixed)
+  prove mixed[parent] == nodes[parent], mixed[part] == rival[part]
+}
+
+internal proof fn first_matches_are_final(
+  problem: Problem,
+  limit: Size?,
+  all: [Match],
+  kept: [Match],
+) {
+  require problem.has_read_enough(limit), problem.is_solved_by(all)
+  require all.size == problem.branches().size,
+    every i, found in all { found.branch() == problem.branches()[i] }
+  require kept == all[..min(all.size, limit else all.size)]
+  claim every rival: List<Size> {
+    if problem.may_match(rival) { problem.is_outdone(rival, kept, limit) }
+  } by {
+    ends = problem.document.ends
+    kept_branches_are_read(problem, limit)
+    prove every found in kept { ends[found.branch()] <= problem.horizon }
+    prove if ends[rival[0]] <= problem.horizon { problem.is_match(rival) }
+    prove every found in kept {
+      every part in 1..rival.size {
+        if rival[problem.pattern.parents[part]] == found.nodes[problem.pattern.parents[part]] {
+          ends[found.nodes[part]] <= rival[part]
+            or rival[part] <= found.nodes[part] < ends[rival[part]]
+        }
+      }
+    } by {
+      earliest_is_final(problem, found.nodes, rival, part)
+    }
+  }
+}
+
+// What `find` claims of any match, in the terms of a problem.
+pub spec fn Problem.is_outdone(self, rival: [Size], kept: [Match], limit: Size?) -> Bool {
+  require @may_match(rival), every found in kept { @is_match(found.nodes) }
+
+  ends = @document.ends
+  ((any found in kept { rival[0] <= found.branch() < ends[rival[0]] })
+      or (kept.size == limit and every found in kept { ends[found.branch()] <= rival[0] }))
+    and every found in kept {
+      not (found.branch() < rival[0] < ends[found.branch()]) and every part in 1..rival.size {
+        if rival[@pattern.parents[part]] == found.nodes[@pattern.parents[part]] {
+          ends[found.nodes[part]] <= rival[part]
+            or rival[part] <= found.nodes[part] < ends[rival[part]]
+        }
+      }
+    }
+}

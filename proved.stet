@@ -5,9 +5,10 @@
 // user's release would then have to prove the generic code's guards without the claims, and fail.
 must only panic explicitly
 
-part proofs/deleting
+part proofs/deleting, proofs/limits
 
 import ./copies { Copies }
+import ./search { ascend, ascents_agree }
 import ./shape { Shape }
 import ./treesketch {
   BadPattern, Match, Occurrence, Pattern, Tree, find, find_copies, is_match, is_written_match,
@@ -100,6 +101,66 @@ pub fn find_copies_by_partial_table(
     (part, node) => answers.get((part, node)) else fail NoAnswer { part, node },
     limit,
   )
+}
+
+// A limit gives the first results of the whole list, and as many as it asks for if there are that
+// many.
+pub fn limit_keeps_first(
+  pattern: Tree<Int>,
+  document: Tree<Int>,
+  passing: Set<(Int, Int)>,
+  limit: Size,
+) -> Bool {
+  claim result
+
+  all = find(pattern, document, (part, node) => passing.has((part, node)))
+  first = find(pattern, document, (part, node) => passing.has((part, node)), limit)
+  spec all_branches = all.map(found => found.branch())
+  spec first_branches = first.map(found => found.branch())
+  prove every found in first { all_branches.has(found.branch()) } by {
+    prove is_match(pattern, document, (part, node) => passing.has((part, node)), found.nodes)
+    prove every other in all { not document.is_above(found.branch(), other.branch()) } by {
+      prove is_match(pattern, document, (part, node) => passing.has((part, node)), other.nodes)
+    }
+  }
+
+  prove every found in all { is_kept_or_cut(first_branches, limit, found.branch()) } by {
+    prove is_match(pattern, document, (part, node) => passing.has((part, node)), found.nodes)
+    prove every other in first { not document.is_above(found.branch(), other.branch()) } by {
+      prove is_match(pattern, document, (part, node) => passing.has((part, node)), other.nodes)
+    }
+  }
+
+  proof ascent_is_cut_short(first_branches, all_branches, limit)
+  prove every i, found in first { found.nodes == all[i].nodes } by {
+    prove is_match(pattern, document, (part, node) => passing.has((part, node)), found.nodes)
+    prove is_match(pattern, document, (part, node) => passing.has((part, node)), all[i].nodes)
+    earliest_is_unique(pattern, document, found.nodes, all[i].nodes, pattern.size())
+  }
+
+  first == all.first_items(limit)
+}
+
+// The same for the branches of `find_copies`. Its claims leave open which part gets a node that
+// several could use, so they can't show that the copies are the same too.
+pub fn limit_keeps_first_branches(
+  pattern: Pattern<Int>,
+  document: Tree<Int>,
+  passing: Set<(Int, Int)>,
+  limit: Size,
+) -> Bool fails BadPattern {
+  claim if succeeds { result }
+
+  all = find_copies(pattern, document, (part, node) => passing.has((part, node)))
+  first = find_copies(pattern, document, (part, node) => passing.has((part, node)), limit)
+  all_branches = all.map(root => root.branch())
+  first_branches = first.map(root => root.branch())
+  spec whole = all.map(root => root.whole())
+  spec kept = first.map(root => root.whole())
+  proof same_branches_are_kept(document.links(), kept, whole, limit)
+  prove all_branches == branches_of(whole), first_branches == branches_of(kept)
+  proof ascent_is_cut_short(first_branches, all_branches, limit)
+  first_branches == all_branches.first_items(limit)
 }
 
 // A pattern is found in a document that's just like it, at the very same nodes. This claim isn't

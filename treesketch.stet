@@ -387,6 +387,8 @@ pub spec fn Builder.has_added(self, before: Builder<T>, node: Size, value: T) ->
     and @parent(node) == before.current()
 }
 
+internal spec fn Tree.links(self) -> Shape { @shape }
+
 pub spec fn Tree.is_above(self, upper: Size, lower: Size) -> Bool {
   upper < @size() and upper < lower < @end(upper)
 }

@@ -17,14 +17,14 @@ spec fn Problem.branches_before(self, stop: Size) -> [Size] {
   if @is_spot(0, stop - 1) { earlier + [stop - 1] } else { earlier }
 }
 
-spec fn ascend(nodes: [Size]) -> Bool {
+internal spec fn ascend(nodes: [Size]) -> Bool {
   every i in 0..nodes.size {
     every j in i + 1..nodes.size { nodes[i] < nodes[j] }
   }
 }
 
 // If two ascending lists have the same numbers up to one of them, they have it at the same place.
-proof fn ascents_agree(first: [Size], second: [Size], at: Int) {
+internal proof fn ascents_agree(first: [Size], second: [Size], at: Int) {
   require ascend(first), ascend(second), 0 <= at < first.size
   require every i in 0..=at { second.has(first[i]) }
   require every node in second {

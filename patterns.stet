@@ -80,9 +80,16 @@ pub fn find_copies<Part, Node, E>(
 
   claim if succeeds and limit is some(most) { result.size <= most }
 
+  // If the limit is reached, the test isn't asked beyond twice the end of the last result.
+  claim if succeeds and result.size == limit {
+    every ask(_, _, node) returned _ {
+      result.last() is some(last) and node < 2 * document.end(last.branch())
+    }
+  }
+
   // Only reaching the limit can keep a failure of the test from being met.
   claim if succeeds and result.size != limit {
-    are_answered(pattern, document, matches, document.size(), 0)
+    has_no_marked_failures(pattern, document, matches, document.size(), 0)
   }
 
   // Any match at all, with any counts, has a result within its branch and none above it, unless the
@@ -247,26 +254,34 @@ fn problem_of<Part, Node, E>(
   claim if succeeds {
     is_allowed(pattern)
       and has_marked_answers(result, pattern, document, matches, result.horizon, 0)
-      and are_answered(pattern, document, matches, result.horizon, 0)
+      and has_no_marked_failures(pattern, document, matches, result.horizon, 0)
       and result.has_read_enough(limit)
+      and result.is_frugal(limit)
+      and every ask(_, _, node) returned _ { node < result.horizon }
   }
 
   var problem = Problem(pattern.shape, checked_roles(pattern), document.shape)
   while problem.advance(limit) is some(from) {
     invariant has_marked_answers(problem, pattern, document, matches, problem.horizon, 0)
-    invariant are_answered(pattern, document, matches, problem.horizon, 0)
+    invariant has_no_marked_failures(pattern, document, matches, problem.horizon, 0)
+    invariant problem.is_frugal(limit)
+    invariant every ask(_, _, asked) returned _ { asked < problem.horizon }
     decreases document.size() - problem.horizon
 
+    spec advanced = problem
     for node in from..problem.horizon {
       for part in 0..pattern.size() {
+        invariant problem.agrees_before(advanced, from)
         invariant has_marked_answers(problem, pattern, document, matches, node, part)
-        invariant are_answered(pattern, document, matches, node, part)
+        invariant has_no_marked_failures(pattern, document, matches, node, part)
 
-        if pattern.value(part) is :part(_, value) and matches(value, document.value(node)) {
+        if pattern.value(part) is :part(_, value) and ask(value, document, node, matches) {
           problem.allow(part, node)
         }
       }
     }
+
+    proof search.stays_frugal(advanced, problem, limit, from)
   }
 
   problem
@@ -312,8 +327,8 @@ spec fn passes<Part, Node, E>(
   pattern.value(part) is :part(_, value) and matches(value, document.value(node)) returns true
 }
 
-// Whether the test fails for none of the pairs that come before this one.
-spec fn are_answered<Part, Node, E>(
+// `has_no_failures`, for a pattern with marks and groups.
+spec fn has_no_marked_failures<Part, Node, E>(
   pattern: Pattern<Part>,
   document: Tree<Node>,
   matches: fn(Part, Node) -> Bool fails E,

@@ -63,6 +63,7 @@ fn no_nodes(horizon: Size) -> BitSet {
 // two. It returns none if there are no more nodes, or the first `limit` results are already
 // certain.
 pub fn Problem.advance(edit self, limit: Size?) -> Size? {
+  // The callers' guards need this short claim, although the next one includes it.
   claim @document.size() == (old self).document.size()
   claim @agrees_before(old self, @document.size())
   claim if result is some(start) {
@@ -71,11 +72,14 @@ pub fn Problem.advance(edit self, limit: Size?) -> Size? {
     @horizon == old @horizon and @has_read_enough(limit)
   }
 
+  claim if limit is not none and result is some(start) { @horizon / 2 <= start }
+  claim if (old self).is_frugal(limit) { @is_frugal(limit) }
+
   from = @horizon
   if from == @document.size() or (limit is some(most) and @has_results(most)) { return none }
 
   // The last result that's wanted ends after `from`, so doubling reads less than twice as far as
-  // that needs. It also means that all the earlier rounds together cost no more than the last.
+  // that needs. It also keeps the total work of all the rounds in proportion to the last one's.
   horizon = if limit is none { @document.size() } else { min(2 * from + 1, @document.size()) }
   for edit nodes in @candidates {
     var wider = no_nodes(horizon)
@@ -84,6 +88,7 @@ pub fn Problem.advance(edit self, limit: Size?) -> Size? {
   }
 
   @horizon = horizon
+  proof stays_short(old self, self, limit else 0, from)
   from
 }
 
@@ -125,6 +130,11 @@ pub spec fn Problem.has_results_by(self, count: Size, stop: Int) -> Bool {
 
 pub spec fn Problem.has_read_enough(self, limit: Size?) -> Bool {
   @horizon == @document.size() or (limit is some(most) and @has_results_by(most, @horizon))
+}
+
+// Whether half of the nodes before the horizon would have been too few to reach the limit.
+pub spec fn Problem.is_frugal(self, limit: Size?) -> Bool {
+  if limit is some(most) and @horizon > 0 { not @has_results_by(most, @horizon / 2) } else { true }
 }
 
 // Whether the pattern is its own core.

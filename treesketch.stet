@@ -38,9 +38,16 @@ pub fn find<Part, Node, E>(
 
   claim if succeeds and limit is some(most) { result.size <= most }
 
+  // If the limit is reached, the test isn't asked beyond twice the end of the last result.
+  claim if succeeds and result.size == limit {
+    every ask(_, _, node) returned _ {
+      result.last() is some(last) and node < 2 * document.end(last.branch())
+    }
+  }
+
   // Only reaching the limit can keep a failure of the test from being met.
   claim if succeeds and result.size != limit {
-    never_fails_before(pattern, document, matches, document.size())
+    has_no_failures(pattern, document, matches, document.size(), 0)
   }
 
   // Any match at all has a result within its branch, unless the limit was reached to its left. It
@@ -62,21 +69,23 @@ pub fn find<Part, Node, E>(
   var problem = Problem(pattern.shape, List.filled(pattern.size(), Role {}), document.shape)
   while problem.advance(limit) is some(from) {
     invariant has_answers(problem, pattern, document, matches, problem.horizon, 0)
-    invariant never_fails_before(pattern, document, matches, problem.horizon)
+    invariant has_no_failures(pattern, document, matches, problem.horizon, 0)
+    invariant problem.is_frugal(limit)
+    invariant every ask(_, _, asked) returned _ { asked < problem.horizon }
     decreases document.size() - problem.horizon
 
+    spec advanced = problem
     for node in from..problem.horizon {
-      invariant never_fails_before(pattern, document, matches, node)
-
       for part in 0..pattern.size() {
+        invariant problem.agrees_before(advanced, from)
         invariant has_answers(problem, pattern, document, matches, node, part)
-        invariant every earlier in 0..part {
-          matches(pattern.value(earlier), document.value(node)) returns _
-        }
+        invariant has_no_failures(pattern, document, matches, node, part)
 
-        if matches(pattern.value(part), document.value(node)) { problem.allow(part, node) }
+        if ask(pattern.value(part), document, node, matches) { problem.allow(part, node) }
       }
     }
+
+    proof search.stays_frugal(advanced, problem, limit, from)
   }
 
   var all = problem.solve()
@@ -88,6 +97,19 @@ pub fn find<Part, Node, E>(
   }
 
   all
+}
+
+// Every call of the user's test goes through here, so that claims can say which nodes it's asked
+// about.
+fn ask<Part, Node, E>(
+  part: Part,
+  document: Tree<Node>,
+  node: Size,
+  matches: fn(Part, Node) -> Bool fails E,
+) -> Bool fails E {
+  require node < document.size()
+
+  matches(part, document.value(node))
 }
 
 // An ordered tree, for a pattern or a document. A node is named by its number in document order:
@@ -450,16 +472,20 @@ pub spec fn finishes_no_later<Part, Node>(
   }
 }
 
-pub spec fn never_fails_before<Part, Node, E>(
+// Whether the test fails for none of the pairs that come before this one.
+spec fn has_no_failures<Part, Node, E>(
   pattern: Tree<Part>,
   document: Tree<Node>,
   matches: fn(Part, Node) -> Bool fails E,
-  stop: Size,
+  next_node: Int,
+  next_part: Int,
 ) -> Bool {
-  require stop <= document.size()
-
-  every node in 0..stop {
-    every part in 0..pattern.size() { matches(pattern.value(part), document.value(node)) returns _ }
+  every node in 0..document.size() {
+    every part in 0..pattern.size() {
+      if node < next_node or (node == next_node and part < next_part) {
+        matches(pattern.value(part), document.value(node)) returns _
+      }
+    }
   }
 }
 

@@ -54,6 +54,67 @@ internal proof fn spots_are_branches(problem: Problem, spots: [Size]) {
   if branches.size > 0 { ascents_agree(branches, spots, branches.size - 1) }
 }
 
+proof fn fitting_is_local(
+  first: Problem,
+  second: Problem,
+  part: Int,
+  stop: Int,
+  from: Int,
+  to: Int,
+) {
+  require 0 <= part, stop <= first.pattern.size(), 0 <= from, to <= first.document.size()
+  require first.agrees_before(second, to)
+  decreases max(first.pattern.size() - part, 0)
+  claim first.fit_between(part, stop, from, to) == second.fit_between(part, stop, from, to)
+
+  if part >= stop { return }
+  sibling = first.pattern.ends[part]
+  ends = first.document.ends
+  fitting_is_local(first, second, sibling, stop, from, to)
+  fitting_is_local(first, second, part + 1, stop, from, to)
+  prove every node in from..to {
+    if ends[node] <= to {
+      first.fit_between(part + 1, sibling, node + 1, ends[node])
+          == second.fit_between(part + 1, sibling, node + 1, ends[node])
+        and first.fit_between(sibling, stop, ends[node], to)
+          == second.fit_between(sibling, stop, ends[node], to)
+    }
+  } by {
+    fitting_is_local(first, second, part + 1, sibling, node + 1, ends[node])
+    fitting_is_local(first, second, sibling, stop, ends[node], to)
+  }
+}
+
+// If too few results end by `stop`, then no candidates from there on can change that.
+internal proof fn stays_short(before: Problem, after: Problem, count: Size, stop: Int) {
+  require stop <= before.document.size(), after.agrees_before(before, stop)
+  claim if after.has_results_by(count, stop) { before.has_results_by(count, stop) }
+
+  if count == 0 or not after.has_results_by(count, stop) { return }
+  ends = before.document.ends
+  last = after.branches()[count - 1]
+  prove every node in 0..stop {
+    if ends[node] <= stop { after.fits_at(0, node) == before.fits_at(0, node) }
+  } by {
+    fitting_is_local(after, before, 1, after.pattern.size(), node + 1, ends[node])
+  }
+
+  // An earlier node that doesn't end by then is above the last result, so it's a spot of neither.
+  prove after.is_spot(0, last), before.is_spot(0, last)
+  prove every node in 0..=last { after.is_spot(0, node) == before.is_spot(0, node) }
+  ascents_agree(after.branches(), before.branches(), count - 1)
+}
+
+internal proof fn stays_frugal(before: Problem, after: Problem, limit: Size?, from: Size) {
+  require before.is_frugal(limit),
+    after.horizon == before.horizon,
+    after.agrees_before(before, from)
+  require limit is none or before.horizon / 2 <= from
+  claim after.is_frugal(limit)
+
+  if limit is some(most) { stays_short(before, after, most, before.horizon / 2) }
+}
+
 // The results that are kept end by the horizon.
 internal proof fn kept_branches_are_read(problem: Problem, limit: Size?) {
   require problem.has_read_enough(limit)

@@ -177,3 +177,27 @@ fn main() {
   report_built()
 }
 END
+
+# Both searches take a limit that's only known at run time, and stop before the test would fail. A user
+# can have it proved that they get no more than they asked for.
+release '[1, 2] [1, 2]' <<'END'
+import local/treesketch { Match, Tree, find, find_copies, one }
+
+data NotANumber {}
+
+fn is_at_least(least: Int, text: Text) -> Bool { (text.to_int() else fail NotANumber {}) >= least }
+
+fn first_large(page: Tree<Text>, limit: Size) -> List<Match> {
+  claim if succeeds { result.size <= limit }
+
+  find(Tree(5), page, is_at_least, limit)
+}
+
+fn main() {
+  page = Tree<Text>("0", "7 8 9 1 2 oops".words().map(word => Tree<Text>(word)))
+  limit = Env.args().size + 2
+  plain = first_large(page, limit).map(found => found.branch())
+  marked = find_copies(one(5), page, is_at_least, limit).map(root => root.branch())
+  Console.print("{plain} {marked}")
+}
+END

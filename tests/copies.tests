@@ -47,6 +47,12 @@ test "a flat page is split into records" {
   expect found("s([h p*]+)", "s(h p p h d(h p) p)") == ["s0([h1 p2 p3] [h4] [h6 p7 p8])"]
 }
 
+test "a record that lacks a required member takes it from a later one, as README.md warns" {
+  page = "s(h p h x h h p p h x)"
+  expect found("s([h p+]+)", page) == ["s0([h1 p2] [h3 p7 p8])"]
+  expect found("s([h p* x?]+)", page) == ["s0([h1 p2] [h3 x4] [h5] [h6 p7 p8] [h9 x10])"]
+}
+
 test "groups nest" {
   expect found("s([h [k p*]*]+)", "s(h k p k h p k p)") == ["s0([h1 [k2 p3] [k4]] [h5 [k7 p8]])"]
 }

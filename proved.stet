@@ -8,7 +8,7 @@ must only panic explicitly
 part proofs/deleting, proofs/limits
 
 import ./copies { Copies }
-import ./search { ascend, ascents_agree }
+import ./search { ascend }
 import ./shape { Shape }
 import ./treesketch {
   BadPattern, Match, Occurrence, Pattern, Tree, find, find_copies, is_match, is_written_match,

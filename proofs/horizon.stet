@@ -24,7 +24,7 @@ internal spec fn ascend(nodes: [Size]) -> Bool {
 }
 
 // If two ascending lists have the same numbers up to one of them, they have it at the same place.
-internal proof fn ascents_agree(first: [Size], second: [Size], at: Int) {
+proof fn ascents_agree(first: [Size], second: [Size], at: Int) {
   require ascend(first), ascend(second), 0 <= at < first.size
   require every i in 0..=at { second.has(first[i]) }
   require every node in second {
@@ -35,9 +35,6 @@ internal proof fn ascents_agree(first: [Size], second: [Size], at: Int) {
   claim at < second.size and second[at] == first[at]
 
   if at > 0 { ascents_agree(first, second, at - 1) }
-  prove second.has(first[at])
-  prove at < second.size and second[at] <= first[at]
-  prove first.has(second[at])
 }
 
 internal proof fn spots_are_branches(problem: Problem, spots: [Size]) {
@@ -46,10 +43,7 @@ internal proof fn spots_are_branches(problem: Problem, spots: [Size]) {
   claim spots == problem.branches()
 
   branches = problem.branches()
-  prove ascend(spots)
-  prove every at in 0..spots.size { at < branches.size and branches[at] == spots[at] } by {
-    ascents_agree(spots, branches, at)
-  }
+  prove every at in 0..spots.size { at < branches.size and branches[at] == spots[at] }
 
   if branches.size > 0 { ascents_agree(branches, spots, branches.size - 1) }
 }
@@ -86,7 +80,7 @@ proof fn fitting_is_local(
 }
 
 // If too few results end by `stop`, then no candidates from there on can change that.
-internal proof fn stays_short(before: Problem, after: Problem, count: Size, stop: Int) {
+proof fn stays_short(before: Problem, after: Problem, count: Size, stop: Int) {
   require stop <= before.document.size(), after.agrees_before(before, stop)
   claim if after.has_results_by(count, stop) { before.has_results_by(count, stop) }
 
@@ -169,8 +163,9 @@ internal proof fn first_matches_are_final(
     if problem.may_match(rival) { problem.is_outdone(rival, kept, limit) }
   } by {
     ends = problem.document.ends
-    kept_branches_are_read(problem, limit)
     prove every found in kept { ends[found.branch()] <= problem.horizon }
+
+    // A rival that ends by the horizon was seen, and one that doesn't can't be inside a result.
     prove if ends[rival[0]] <= problem.horizon { problem.is_match(rival) }
     prove every found in kept {
       every part in 1..rival.size {

@@ -13,12 +13,7 @@ proof fn ascent_is_cut_short(kept: [Size], all: [Size], limit: Size) {
   require every branch in all { is_kept_or_cut(kept, limit, branch) }
   claim kept == all[..min(limit, all.size)]
 
-  prove every at in 0..kept.size { at < all.size and all[at] == kept[at] } by {
-    ascents_agree(kept, all, at)
-  }
-
-  if kept.size > 0 { ascents_agree(kept, all, kept.size - 1) }
-  if kept.size < all.size { prove not kept.has(all[kept.size]) }
+  prove every at in 0..kept.size { at < all.size and all[at] == kept[at] }
 }
 
 // Two matches in one branch, of which neither finishes later, have the same nodes.

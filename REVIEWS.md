@@ -69,3 +69,54 @@ README.md now says that these three are only tested:
   call the test directly on the last node. `stet prove` passed, and five tests failed.
 - **That `node()` returns its own copy's node.** `stet prove` passed with it returning the root's. The
   tests caught that too.
+
+## 2027-01-08, a second review, at d53c589
+I looked where the review above didn't, and found no bug in the package itself. There are two more wrong
+answers in the demo. Each input below is for `print_offers` in demo/main.stet, unless it says otherwise.
+
+### Bugs
+**1. The demo skips a price that follows `&nbsp;`, and prints a later amount as today's price.**
+- Input: `<section><h2>Kettle</h2><s>$30</s>&nbsp;$24<p>Delivery <b>$5</b></p></section>`
+- Right answer: `Kettle: was $30, now $24`, which it prints if the space is a plain one. The page looks
+  the same either way, and the price is one run of text, as the demo asks.
+- What it did: it printed `Kettle: was $30, now $5`, and did the same with `&thinsp;`. Without the
+  delivery line, it printed no offer and no error.
+
+**2. The demo joins the words on either side of a line break in a name.**
+- Input: `<section><h2>Kettle 1<br>2 litres</h2><s>$30</s><b>$24</b></section>`
+- Right answer: a name that keeps the 1 and the 2 apart, as the page does.
+- What it did: it printed `Kettle 12 litres`. Likewise, `Kettle<br>2 litres` gave `Kettle2 litres`.
+
+The earlier review's bug 2 also happens with other text that a page doesn't show:
+- `<section><h2>Kettle</h2><template><b>$0</b></template><s>$30</s><b>$24</b></section>` printed
+  `Kettle: was $0, now $30`. A `<span hidden>` was read as a price too.
+- An icon in the heading, with `<svg><title>Star</title>…</svg>`, gave the name `StarKettle`.
+
+### For the owner to decide
+These follow the rules, but could hurt a user. I ran each of them.
+- **One inner section can hide all the offers on README's flat page.** I gave that program a section with
+  `# Kettle`, `$24`, `# Mug`, `$6` and then an inner section with just `# Reviews`. It printed only
+  `# Reviews:  (full price)`. README warns about copies outside the smallest branch. But its other advice,
+  to require only the heading, lets any inner section with a heading do this, and it doesn't say so.
+- **If no offer matches, the demo prints the page around them as one.** Take the two old prices out of its
+  own `redesigned_page`, or change each h3 to h4. It prints `Winter sale: was $5, now $50`, from the line
+  about delivery.
+- **The demo cuts short a price that has markup inside it,** as its comment says. `<span>$</span>24` is
+  printed as `$`, and `$1<span>,024</span>` as `$1`, with no error.
+
+### What else I tried, with no fault found
+- 21,000 searches of 3,000 documents built from a known answer, by writing a pattern out with random
+  counts and adding wrappers and unrelated nodes. They had up to 167 parts and 22,637 nodes, and every limit
+  from 0 to one more than there are results, or none. The nodes, the number of calls and the furthest
+  node asked about were right.
+- Those ran through a library released for Python. Its JavaScript and Wasm releases gave the same answers
+  on 3,559 of them, and searched flat and deep documents of 1.5 million nodes in under 2 s each.
+- The ticket's "Today's programs build … and are as fast", against b32eb55. Five importers with claims of
+  their own are released with both versions. Large searches are within 2%, and a search of up to four
+  nodes takes 5 to 35 ns more, which is about a tenth.
+- README's "up to three times as long" for a limit that isn't reached, at the worst sizes from 4 nodes
+  to a million. The most was 3.2 times, on a search that took under 1 µs.
+- Released importers with a `const` pattern, and with values that are unique, optional, empty or trees
+  themselves. One result read on several cores at once, and a server whose callers share a tree.
+- The demo on an empty page, on pages cut off inside an offer, which it refuses, on 200,000 offers, and
+  on a million nested sections. Each took under a second.

@@ -90,3 +90,24 @@ test "a price is read whole, wherever a comment splits it" {
   expect offers("<section><h2>Oven</h2><s>$2,000</s>{price[..at]}<!-- -->{price[at..]}</section>")
     == "Oven: was $2,000, now $1,024.50"
 }
+
+const kettle_offer = "Kettle: was $30, now $24"
+
+fn kettle(name: Str = "Kettle", after_name: Str = "", now: Str = "<b>$24</b>") -> Text {
+  "<section><h2>{name}</h2>{after_name}<s>$30</s>{now}</section>"
+}
+
+test "a price that isn't shown isn't read" {
+  after_name = each(
+    `<script>$(".buy").show()</script>`,
+    "<div hidden><div>$0</div>$1</div>",
+    "<template><section><h2>Name</h2><s>$0</s><b>$0</b></section></template>",
+    "<img hidden>",
+  )
+  expect offers(kettle(after_name: after_name)) == kettle_offer
+}
+
+test "words that aren't shown aren't in a name" {
+  unshown = each(`<style>h2{color:red}</style>`, `<svg><title>Star</title><path d="M0 0"/></svg>`)
+  expect offers(kettle(name: "{unshown}Kettle")) == kettle_offer
+}

@@ -1,3 +1,4 @@
+import random { Rng }
 import system { FakeLog, FakeStdout }
 
 test "one pattern finds the offers on both pages" {
@@ -110,4 +111,73 @@ test "a price that isn't shown isn't read" {
 test "words that aren't shown aren't in a name" {
   unshown = each(`<style>h2{color:red}</style>`, `<svg><title>Star</title><path d="M0 0"/></svg>`)
   expect offers(kettle(name: "{unshown}Kettle")) == kettle_offer
+}
+
+fn pick(edit rng: Rng, choices: [Str]) -> Text { choices[rng.below(choices.size)] }
+
+// Returns tags that pair up, and scraps of text. Scraps that are neighbors make one run of text.
+fn random_markup(edit rng: Rng, depth: Size) -> List<Text> {
+  var pieces = List<Text>()
+  for _ in 0..rng.below(6) {
+    if depth == 0 or rng.chance(0.5) {
+      pieces.push(pick(edit rng, ["$", "$5", "$30", "24", ".99", ",", "Mug", " ", " ", "<br>"]))
+    } else if rng.chance(0.2) {
+      pieces.append(random_section(edit rng, depth - 1))
+    } else {
+      name = pick(edit rng, ["b", "div", "sup"])
+      pieces.append(["<{name}>"] + random_markup(edit rng, depth - 1) + ["</{name}>"])
+    }
+  }
+
+  pieces
+}
+
+fn random_section(edit rng: Rng, depth: Size = 2) -> List<Text> {
+  var pieces: List<Text> = ["<section>", "<h2>"]
+  pieces.append(random_markup(edit rng, min(depth, 1)) + ["</h2>"])
+  pieces + random_markup(edit rng, depth) + ["</section>"]
+}
+
+test "adding what isn't shown, anywhere in a page, changes no offer" {
+  var rng = random.new(1), with_offers = 0
+  for _ in 0..500 {
+    var page = random_section(edit rng)
+    before = offers(page.join(""))
+    if not before.is_empty() { with_offers += 1 }
+
+    tag = pick(edit rng, [
+      "script",
+      "STYLE",
+      "template",
+      "title",
+      "div hidden",
+      "section HIDDEN",
+      `h2 hidden="false"`,
+    ])
+    element = "<{tag}>{random_markup(edit rng, 2).join("")}</{tag.cut(' ').0}>"
+    unshown = pick(edit rng, [
+      element,
+      element,
+      "<b hidden>{element}$1</b>",
+      "<br hidden>",
+      "<svg hidden/>",
+    ])
+    page.insert(rng.between(0, page.size), unshown)
+    expect offers(page.join("")) == before
+  }
+
+  expect with_offers >= 100
+}
+
+test "text that's only hidden by styling is still read" {
+  attribute = each(`style="display: none"`, `class="hidden"`, `aria-hidden="true"`)
+  expect offers(kettle(now: "<b {attribute}>$24</b>")) == kettle_offer
+}
+
+test "the tags have to pair up in what isn't shown too" {
+  expect offers(kettle(after_name: "<div hidden><p>$1</div>")) fails UnexpectedEndTag {
+    name: "div",
+  }
+
+  expect offers("<div hidden>{kettle()}") fails :left_open(_)
 }

@@ -25,6 +25,7 @@ rules 3, 5 and 9 are about the whole list.
     up to the end of my last result's branch. With a limit of 0, it's never called.
 12. My test is called at most once for each node and part. If a call fails, the search fails in the
     same way.
+13. Adding text that a page doesn't show never changes which offers and amounts the demo gives.
 
 ## Other rules
 - A tree always has exactly one root, so there's no empty pattern or document. To search several

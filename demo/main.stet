@@ -41,31 +41,54 @@ fn is_a(part: Part, node: Node) -> Bool {
 
 data UnexpectedEndTag { name: Text }
 
+// Whether the page never shows this element or anything in it. Styling isn't looked at.
+fn is_unshown(tag: html.Tag) -> Bool {
+  tag.name is "script" | "style" | "template" | "title" or tag.get("hidden") is not none
+}
+
+// Returns what the page shows, as if the rest had never been written.
+//
 // This fails unless the tags pair up, since a guess could put a price in the wrong section. HTML
 // lets some end tags be left out, so a page in the wild may need a real parser.
 fn read_page(source: Str) -> Tree<Node> {
   var page = Builder(Node.element("page")), open_names = List<Text>()
 
-  // The text between two tags can come in several tokens, and they make one node.
+  // This many of the innermost open elements aren't shown, and have no node.
+  var unshown: Size = 0
+
+  // The text between two shown tags can come in several tokens, and they make one node.
   var run = ""
   for token in html.tokens(source) {
-    if token is :start(_) | :end(_) { end_run(edit page, edit run) }
     match token {
-      :start(tag) if tag.is_self_closing or html.is_void(tag.name) => page.leaf(:element(tag.name))
       :start(tag) => {
-        page.open(:element(tag.name))
-        open_names.push(tag.name)
+        is_leaf = tag.is_self_closing or html.is_void(tag.name)
+        if not is_leaf { open_names.push(tag.name) }
+        if unshown > 0 or is_unshown(tag) {
+          if not is_leaf { unshown += 1 }
+        } else {
+          end_run(edit page, edit run)
+          page.open(:element(tag.name))
+          if is_leaf { page.close() }
+        }
       }
       :end(name) => {
         if open_names.pop() != name { fail UnexpectedEndTag { name } }
-        page.close()
+        if unshown > 0 {
+          unshown -= 1
+        } else {
+          end_run(edit page, edit run)
+          page.close()
+        }
       }
-      :text(text) => run.add(text)
+      :text(text) => if unshown == 0 { run.add(text) }
       :comment(_) => {}
     }
   }
 
   end_run(edit page, edit run)
+
+  // An element that's never closed could hide every offer after it, so have `finish` refuse it.
+  for name in open_names.last_items(unshown) { page.open(:element(name)) }
   page.finish()
 }
 

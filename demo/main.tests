@@ -181,3 +181,14 @@ test "the tags have to pair up in what isn't shown too" {
 
   expect offers("<div hidden>{kettle()}") fails :left_open(_)
 }
+
+test "a price can follow any kind of space" {
+  expect offers(kettle(now: each("&nbsp;$24<p>Delivery <b>$5</b></p>", "&thinsp;$24")))
+    == kettle_offer
+}
+
+test "a name has one plain space between its words, and none around them" {
+  expect offers(kettle(name: "Kettle 1<br>2 litres")) == "Kettle 1 2 litres: was $30, now $24"
+  expect offers(kettle(name: "Kettle <br> 2 litres")) == "Kettle 2 litres: was $30, now $24"
+  expect offers(kettle(name: each("&nbsp;Kettle&nbsp;", "<em>K</em>ettle"))) == kettle_offer
+}

@@ -192,3 +192,33 @@ test "a name has one plain space between its words, and none around them" {
   expect offers(kettle(name: "Kettle <br> 2 litres")) == "Kettle 2 litres: was $30, now $24"
   expect offers(kettle(name: each("&nbsp;Kettle&nbsp;", "<em>K</em>ettle"))) == kettle_offer
 }
+
+// All of Unicode's white space, and some other ways that a page can write it.
+const spaces: List<Text> = (
+  " \t\n\u{b}\u{c}\r\u{85}\u{a0}\u{1680}\u{2028}\u{2029}\u{202f}\u{205f}\u{3000}"
+    + "\u{2000}\u{2001}\u{2002}\u{2003}\u{2004}\u{2005}\u{2006}\u{2007}\u{2008}\u{2009}\u{200a}"
+).char_list().map(space => "{space}") + ["\r\n", "&nbsp;", "&thinsp;", "&#x3000;"]
+
+test "changing one kind of white space for another changes no offer" {
+  space = spaces[each(0..spaces.size)]
+  var rng = random.new(2), with_offers = 0
+  for _ in 0..100 {
+    page = random_section(edit rng).join("")
+    before = offers(page)
+    if not before.is_empty() { with_offers += 1 }
+    expect offers(page.replace(" ", space)) == before
+  }
+
+  expect with_offers >= 20
+}
+
+test "any run of spaces and line breaks in a name is one space, and is no name by itself" {
+  space = spaces[each(0..spaces.size)]
+  var gap = ""
+  for _ in 0..each(1, 2) {
+    gap.add(each("_", "<i>_</i>", "<br>", "<i><BR/></i>").replace("_", space))
+  }
+
+  expect offers(kettle(name: "{gap}Red{gap}kettle{gap}")) == "Red kettle: was $30, now $24"
+  expect offers(kettle(name: gap)) == ""
+}

@@ -25,7 +25,8 @@ rules 3, 5 and 9 are about the whole list.
     up to the end of my last result's branch. With a limit of 0, it's never called.
 12. My test is called at most once for each node and part. If a call fails, the search fails in the
     same way.
-13. Adding text that a page doesn't show never changes which offers and amounts the demo gives.
+13. Adding text that a page doesn't show, or changing one kind of white space for another in its
+    text, never changes which offers and amounts the demo gives.
 
 ## Other rules
 - A tree always has exactly one root, so there's no empty pattern or document. To search several
@@ -38,3 +39,4 @@ rules 3, 5 and 9 are about the whole list.
   is under an optional part. Of several faults, the first as written is reported.
 - A call of the test that fails while the search is reading ahead fails the search too, even though
   the results that were asked for lie before that node.
+- The demo prints a run of white space inside a price's text as one plain space, as it does in a name.

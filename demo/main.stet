@@ -2,8 +2,14 @@
 // wrap them in quite different markup, with one pattern.
 import html
 import treesketch { Builder, Tree, find }
+import unicode
 
 type Node = element(Text) | text(Text)
+
+// Returns the node's own text, without any kind of white space at its ends. An element has none.
+fn Node.trimmed(self) -> Str {
+  if self is :text(text) { unicode.trim(text) } else { "" }
+}
 
 // What each part of the pattern stands for.
 type Part = section | heading | words | price
@@ -34,8 +40,8 @@ fn is_a(part: Part, node: Node) -> Bool {
   match part {
     :section => node is :element(name) and name == "section"
     :heading => node is :element(name) and name is "h1" | "h2" | "h3"
-    :words => node is :text(text) and not text.is_blank()
-    :price => node is :text(text) and text.trim().starts_with("$")
+    :words => not node.trimmed().is_empty()
+    :price => node.trimmed().starts_with("$")
   }
 }
 
@@ -96,14 +102,18 @@ fn end_run(edit page: Builder<Node>, edit run: Text) {
   if not run.is_empty() { page.leaf(:text(replace(edit run, ""))) }
 }
 
-// Returns all of the text in a branch, whatever is wrapped around parts of it.
+// Returns all of the text in a branch, whatever is wrapped around parts of it. Each run of white
+// space and line breaks becomes one plain space, or is dropped if it's at either end.
 fn text_of(page: Tree<Node>, branch: Size) -> Text {
   var all = ""
   for node in branch..page.end(branch) {
-    if page.value(node) is :text(text) { all.add(text) }
+    match page.value(node) {
+      :text(text) => all.add(text)
+      :element(name) => if name == "br" { all.add(" ") }
+    }
   }
 
-  all.trim()
+  unicode.words(all).join(" ")
 }
 
 fn print_offers(source: Str) {

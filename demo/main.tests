@@ -222,3 +222,16 @@ test "any run of spaces and line breaks in a name is one space, and is no name b
   expect offers(kettle(name: "{gap}Red{gap}kettle{gap}")) == "Red kettle: was $30, now $24"
   expect offers(kettle(name: gap)) == ""
 }
+
+test "a price in pieces is read whole" {
+  expect offers(kettle(now: "<b>$24<sup>.99</sup></b>")) == "Kettle: was $30, now $24.99"
+  expect offers(kettle(now: "<b><span>$</span>24</b>")) == kettle_offer
+  pieces = "<span>$</span> <span>1</span><span>,024</span> <sup>.50</sup>"
+  expect offers(kettle(now: "<b>{pieces}</b>")) == "Kettle: was $30, now $1,024.50"
+}
+
+test "a price doesn't take in a footnote, a count, a full stop or what follows its section" {
+  now = each("<b>$24<sup>99</sup></b>", "<b>$24</b><span>2 left</span>", "<b>$24</b>.")
+  expect offers(kettle(now: now)) == kettle_offer
+  expect offers(kettle() + ".99") == kettle_offer
+}

@@ -235,3 +235,38 @@ test "a price doesn't take in a footnote, a count, a full stop or what follows i
   expect offers(kettle(now: now)) == kettle_offer
   expect offers(kettle() + ".99") == kettle_offer
 }
+
+// Ways to end one text and start the next.
+const cuts: List<Text> = ["</b><b>", " </b>&nbsp;<img> <b>\n", "</b></p><p><b>", "<br>"]
+
+test "both prices are read whole, however markup parts their sign, thousands and cents" {
+  var price = "$"
+  for piece in ["1", ",024", ",000", ".50"] {
+    if each(false, true) { price.add(cuts[each(0..cuts.size)]) }
+    price.add(piece)
+  }
+
+  expect offers("<section><h2>House</h2>{"<p><b>{price}</b></p>".repeat(2)}</section>")
+    == "House: was $1,024,000.50, now $1,024,000.50"
+}
+
+test "a price takes in just the texts that the rule allows, and stops at the first that it doesn't" {
+  price = each("$", "$24")
+  next = each(".5", ",5", ".5 each", "5", "5.5", ".", ",", ". 5", "..5", ".x", "x.5", "é5", "$5")
+  is_taken = next is ".5" | ",5" | ".5 each" or (price == "$" and next is "5" | "5.5")
+  expected = if is_taken { "{price}{next}.0" } else { price }
+
+  cut = cuts[each(0..cuts.size)]
+  expect offers(kettle(now: "<p><b>{price}{cut}{next}{cut}.0</b></p>"))
+    == "Kettle: was $30, now {expected}"
+}
+
+test "a price's section is the innermost one around it, with all that's inside that" {
+  expect offers("<section>{kettle()}.99</section>") == kettle_offer
+  expect offers(kettle(now: "<section>$24</section>.99")) == kettle_offer
+  expect offers(kettle(now: "$24<section>.99</section>")) == "Kettle: was $30, now $24.99"
+}
+
+test "an amount in a name keeps its spaces" {
+  expect offers(kettle(name: "<b>$</b> 5 voucher")) == "$ 5 voucher: was $30, now $24"
+}

@@ -1,7 +1,9 @@
 # Notes
 
 ## Open questions about the spec
-None.
+- In the demo, a price takes in text from "its section". Which is that, if sections nest? It's taken
+  to be the innermost one around the price, with all that's inside it. So within an offer,
+  `<section>$24</section>.99` is $24, and `$24<section>.99</section>` is $24.99.
 
 ## Rules that must always hold
 For a pattern with marks or groups, rules 1, 2 and 6 are about the pattern written out with a
@@ -40,3 +42,4 @@ rules 3, 5 and 9 are about the whole list.
 - A call of the test that fails while the search is reading ahead fails the search too, even though
   the results that were asked for lie before that node.
 - The demo prints a run of white space inside a price's text as one plain space, as it does in a name.
+- Only 0 to 9 count as the digits that continue a price in the demo.

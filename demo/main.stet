@@ -35,7 +35,7 @@ const redesigned_page = """
   </section>
   """
 
-// A price has to be one run of text, so `$24<sup>.99</sup>` would be read as $24.
+// A price is found by its first piece of text, and `price_at` reads the rest.
 fn is_a(part: Part, node: Node) -> Bool {
   match part {
     :section => node is :element(name) and name == "section"
@@ -116,6 +116,30 @@ fn text_of(page: Tree<Node>, branch: Size) -> Text {
   unicode.words(all).join(" ")
 }
 
+// Whether the text is a further piece of the price. Digits alone only continue a bare sign, since
+// after an amount they could be a footnote or a count.
+fn continues(price: Str, text: Str) -> Bool {
+  text.bytes is ['.' | ',', '0'..='9', ..] or (price == "$" and text.bytes is ['0'..='9', ..])
+}
+
+// Returns the whole of the price that begins at this node, which has to be in a section.
+fn price_at(page: Tree<Node>, start: Size) -> Text {
+  var section = start
+  while not is_a(:section, page.value(section)) {
+    section = page.parent(section) else panic("an offer's prices are in its section")
+  }
+
+  var price = text_of(page, start)
+  for node in start + 1..page.end(section) {
+    if not is_a(:words, page.value(node)) { continue }
+    text = text_of(page, node)
+    if not continues(price, text) { break }
+    price.add(text)
+  }
+
+  price
+}
+
 fn print_offers(source: Str) {
   heading = Tree(Part.heading, [Tree(Part.words)])
   offer = Tree(Part.section, [heading, Tree(Part.price), Tree(Part.price)])
@@ -123,7 +147,7 @@ fn print_offers(source: Str) {
   page = read_page(source)
   for found in find(offer, page, is_a) {
     [_, name, _, was, now] = found.nodes else panic("a match has a node for each part")
-    Console.print("  {text_of(page, name)}: was {text_of(page, was)}, now {text_of(page, now)}")
+    Console.print("  {text_of(page, name)}: was {price_at(page, was)}, now {price_at(page, now)}")
   }
 }
 

@@ -41,3 +41,16 @@ for example in $(seq "$(grep -c '^```stet$' "$package/README.md")"); do
 done
 
 test -s "$work/printed"
+
+# Runs the second example on another flat page, and checks that it prints $2. $1 has the section's
+# children, with a | between them.
+check_flat_page() {
+  page="  page = Tree(\"section\", \"$1\".split('|').map(text => Tree(text)))"
+  block stet 2 | sed "/^  page = /,/^  ])/c\\
+$page" > src/main.stet
+  stet run src/main.stet > "$work/printed"
+  echo "$2" | diff - "$work/printed"
+}
+
+check_flat_page '# Mixer|Sold out|$40' '# Mixer: sold out'
+check_flat_page '# Kettle|$24|was $30' '# Kettle: $24 (was $30)'

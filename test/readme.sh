@@ -54,3 +54,23 @@ $page" > src/main.stet
 
 check_flat_page '# Mixer|Sold out|$40' '# Mixer: sold out'
 check_flat_page '# Kettle|$24|was $30' '# Kettle: $24 (was $30)'
+
+# One page has an offer for every sequence of up to four of these texts.
+awk -v page="$work/page" -v expected="$work/expected" '
+  function offer(children, was, prices, is_sold_out, room) {
+    name = "# " ++count
+    printf "%s%s|", name, children > page
+    print name ": " (is_sold_out ? "sold out" : prices " (" (was ? was : "full price") ")") > expected
+    if (room-- == 0) return
+
+    offer(children "|was $30", was ? was : "was $30", prices, is_sold_out, room)
+    offer(children "|was $35", was ? was : "was $35", prices, is_sold_out, room)
+    offer(children "|$6", was, prices ? prices " or $6" : "$6", is_sold_out, room)
+    offer(children "|$9", was, prices ? prices " or $9" : "$9", is_sold_out, room)
+    offer(children "|Sold out", was, prices, 1, room)
+    offer(children "|img", was, prices, is_sold_out, room)
+  }
+
+  BEGIN { offer("", "", "", 0, 4) }
+'
+check_flat_page "$(cat "$work/page")" "$(cat "$work/expected")"

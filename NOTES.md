@@ -43,3 +43,4 @@ rules 3, 5 and 9 are about the whole list.
   the results that were asked for lie before that node.
 - The demo prints a run of white space inside a price's text as one plain space, as it does in a name.
 - Only 0 to 9 count as the digits that continue a price in the demo.
+- If an offer on README's flat page has several old prices, the first is printed.

@@ -1,6 +1,6 @@
 // Gives both searches a limit on documents of millions of nodes. It checks every node of each
 // result, how far and how often the test was asked, and how long the search took.
-import treesketch { Builder, Tree, find, find_copies, one, repeated }
+import treesketch { Builder, Tree, find, find_copies, one, optional, repeated }
 
 const records = 500_000
 
@@ -65,6 +65,23 @@ fn first_offers(count: Size) -> List<List<Size>> {
   List.filled_by(count, i => [3 * i + 1, 3 * i + 2, 3 * i + 3])
 }
 
+fn check_short_record_before_long_one() {
+  case = "a short record before a long one, a thousand times"
+  pattern = one('s', [one('h'), one('p')] + List.filled(100, optional('k')))
+  page = page_of("s(hp)s(hp{"x".repeat(2_000_000)})")
+  start = Clock.monotonic()
+  for _ in 0..1000 {
+    [root] = find_copies(pattern, page, (part, element) => part == element.label, limit: 1)
+      else fail WrongAnswer { case }
+    inside =
+      pattern.children(0).flat_map(part => root.copies(part)).filter_map(inner => inner.node())
+    if root.branch() != 1 or inside != [2, 3] { fail WrongAnswer { case } }
+    if Clock.monotonic() - start > 10s { fail TooSlow { case } }
+  }
+
+  Console.print("{case}: {(Clock.monotonic() - start).micros()} us")
+}
+
 fn main() {
   offers = page_of("s(hp)".repeat(records))
   check("the first ten", offers, 10, first_offers(10))
@@ -81,4 +98,6 @@ fn main() {
   // The outer section passes the root's test, and doesn't end until the page does.
   wrapped = page_of("s({"s(hp)".repeat(records)})")
   check("a wrapped page", wrapped, 1, [[2, 3, 4]])
+
+  check_short_record_before_long_one()
 }

@@ -217,6 +217,9 @@ data Progress {
 // Returns the copies in a branch where the pattern's core fits.
 fn Guide.settle(self, branch: Size) -> Copies {
   proved require @is_right(), @problem.is_spot(0, branch)
+
+  // This takes time for each node of the branch, so the test has to have been asked about them all.
+  proved require @problem.document.ends[branch] <= @problem.horizon
   claim is_best_match(@problem, result) and result.branch() == branch
   claim never panics
   claim terminates

@@ -1,6 +1,6 @@
 // Gives both searches a limit on documents of millions of nodes. It checks every node of each
 // result, how far and how often the test was asked, and how long the search took.
-import treesketch { Builder, Tree, find, find_copies, one, optional, repeated }
+import treesketch { Builder, Tree, any_number, find, find_copies, group, one, optional, repeated }
 
 const records = 500_000
 
@@ -82,6 +82,42 @@ fn check_short_record_before_long_one() {
   Console.print("{case}: {(Clock.monotonic() - start).micros()} us")
 }
 
+// Times both searches, with parts of every kind. The best of many tries ignores a busy machine.
+fn best_time(page: Tree<Element>, limit: Size) -> Duration {
+  plain = Tree('s', [Tree('h'), Tree('p')])
+  record = group(:repeated, [one('h'), repeated('p', [any_number('k')]), optional('k')])
+  marked = one('s', [optional('k'), record])
+
+  var times = List<Duration>()
+  for _ in 0..20 {
+    start = Clock.monotonic()
+    count = find(plain, page, (part, element) => part == element.label, limit).size
+      + find_copies(marked, page, (part, element) => part == element.label, limit).size
+    times.push(Clock.monotonic() - start)
+    if count != 2 * limit { fail WrongAnswer { case: "a timed search" } }
+  }
+
+  times.min() else panic("there were tries")
+}
+
+// Puts a wide or a deep run of nodes at each _, which comes after the last result that's wanted.
+// Making that run 5,000 times as long mustn't slow the searches down.
+fn check_unasked_nodes_take_no_time(limit: Size) {
+  results = "s(hp)".repeat(limit)
+  for rest in ["_", "s(_hp)", "s(h(_)p)", "s(h_p)", "s(hp(_))", "s(hp_)", "s(hp_hp)", "s(s(hp)_)"] {
+    for (opening, closing) in [("x", ""), ("hpk", ""), ("s(hp)", ""), ("p(", ")"), ("s(hp", ")")] {
+      [short, long] = [100, 500_000].map(count => {
+        run = opening.repeat(count) + closing.repeat(count)
+        best_time(page_of("s({results}{rest.replace("_", run)})"), limit)
+      }) else panic("there are two sizes")
+
+      if long > short * 5 {
+        fail TooSlow { case: "{results} and {rest}, full of {opening}: {long} against {short}" }
+      }
+    }
+  }
+}
+
 fn main() {
   offers = page_of("s(hp)".repeat(records))
   check("the first ten", offers, 10, first_offers(10))
@@ -100,4 +136,7 @@ fn main() {
   check("a wrapped page", wrapped, 1, [[2, 3, 4]])
 
   check_short_record_before_long_one()
+
+  // These stop reading at different places in the record that comes next.
+  for limit in [1, 2, 3] { check_unasked_nodes_take_no_time(limit) }
 }

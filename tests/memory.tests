@@ -2,6 +2,7 @@
 // bytes for each part, besides its results. This counts all that it asks for, even if that's freed.
 import sim
 import treesketch { Tree, find, find_copies, one }
+import ./notation { sketch, tree }
 import ./samples { numbered_tree }
 
 fn wide(size: Size) -> Tree<Int> { numbered_tree(List.filled_by(size, node => min(node, 1))) }
@@ -35,4 +36,24 @@ fn bytes_for_ten_results(nodes: Size) -> Int {
 
 test "a search that stops at its limit takes no memory for the rest of the document" {
   expect bytes_for_ten_results(65_537) == bytes_for_ten_results(100)
+}
+
+// The page has two short records and then `rest`, with that many leaves in place of its _.
+fn bytes_for_two_records(rest: Str, leaves: Size) -> Int {
+  page = tree("b(s(h p) s(h p) {rest.replace("_", List.filled(leaves, "p").join(" "))})")
+  plain = tree("s(h p)")
+  marked = sketch("s([h p+]+)")
+  var count = 0
+  bytes = sim.bytes_allocated(() => {
+    count += find(plain, page, (part, node) => part == node, limit: 2).size
+    count += find_copies(marked, page, (part, node) => part == node, limit: 2).size
+  })
+
+  expect count == 4
+  bytes
+}
+
+test "nor does it for the rest of a record that it has begun to read" {
+  rest = each("s(h _)", "s(_ h p)", "s(h p(_))", "s(s(h p) _)")
+  expect bytes_for_two_records(rest, 10_000) == bytes_for_two_records(rest, 100)
 }

@@ -29,6 +29,8 @@ rules 3, 5 and 9 are about the whole list.
     same way.
 13. Adding text that a page doesn't show, or changing one kind of white space for another in its
     text, never changes which offers and amounts the demo gives.
+14. Once a limit is reached, nodes that my test isn't asked about add nothing to a search's time or
+    memory, whatever the document's shape.
 
 ## Other rules
 - A tree always has exactly one root, so there's no empty pattern or document. To search several

@@ -112,10 +112,8 @@ pub fn find_copies<Part, Node, E>(
   problem = problem_of(pattern, document, matches, limit)
   shape = Frozen.of(pattern.shape)
   var roots = List<Occurrence>()
-  var results = all_copies(problem)
-  spec solved = results
-  if limit is some(most) { results.truncate(most) }
-  proof settle.first_copies_are_final(problem, limit, solved, results)
+  results = all_copies(problem, limit)
+  proof settle.first_copies_are_final(problem, limit, results)
   spec settled = results
   for done, copies in take results {
     invariant roots.size == done

@@ -16,11 +16,12 @@ import ./marks { are_allowed }
 import ./search { Problem, is_first }
 import ./shape { Draft, Shape }
 
-// Returns the copies in each of the smallest branches that contain the pattern's core.
-internal fn all_copies(problem: Problem) -> List<Copies> {
-  proved require are_allowed(problem.roles, problem.pattern)
+// Returns the copies in each of the smallest branches that contain the pattern's core, up to the
+// limit.
+internal fn all_copies(problem: Problem, limit: Size?) -> List<Copies> {
+  proved require are_allowed(problem.roles, problem.pattern), problem.has_read_enough(limit)
   claim every copies in result { is_best_match(problem, copies) }
-  claim result.size == problem.branches().size,
+  claim result.size == min(problem.branches().size, limit else problem.branches().size),
     every i, copies in result { copies.branch() == problem.branches()[i] }
   claim every i in 0..result.size {
     every j in i + 1..result.size {
@@ -29,7 +30,7 @@ internal fn all_copies(problem: Problem) -> List<Copies> {
   }
 
   claim every rival: Copies {
-    if is_true_match(problem, rival) { rival.is_no_deeper_than(result, problem.document) }
+    if is_true_match(problem, rival) { is_found_or_cut(problem, limit, rival, result) }
   }
 
   claim never panics
@@ -42,8 +43,12 @@ internal fn all_copies(problem: Problem) -> List<Copies> {
     next_required: next_required_of_each(problem),
   }
 
-  branches = guide.spots[0].list()
+  var branches = guide.spots[0].list()
   proof search.spots_are_branches(problem, branches)
+
+  // A branch after the limit may run far past the horizon, so it's dropped before it's settled.
+  if limit is some(most) { branches.truncate(most) }
+  proof search.kept_branches_are_read(problem, limit)
   var all = List<Copies>()
   for done, branch in branches {
     invariant all.size == done
@@ -63,8 +68,20 @@ internal fn all_copies(problem: Problem) -> List<Copies> {
       branches[i] < branches[j]
   }
 
-  proof rivals_have_spots(problem, branches, all)
+  proof rivals_have_spots(problem, limit, all)
   all
+}
+
+// Whether the rival has a result within its branch and none above it, or the limit was reached to
+// its left.
+pub spec fn is_found_or_cut(
+  problem: Problem,
+  limit: Size?,
+  rival: Copies,
+  results: [Copies],
+) -> Bool {
+  rival.is_no_deeper_than(results, problem.document)
+    or (results.size == limit and rival.is_right_of(results, problem.document))
 }
 
 // Whether it's a match, and no other one finishes earlier or adds a copy to it.

@@ -204,15 +204,21 @@ proof fn greedy_is_earliest(problem: Problem, progress: Progress, copies: Copies
 }
 
 // The root's core fits at any match's branch, so it has a spot in there.
-proof fn rivals_have_spots(problem: Problem, branches: [Size], all: [Copies]) {
-  require every node: Size { branches.has(node) == problem.is_spot(0, node) }
-  require all.size == branches.size, every i, copies in all { copies.branch() == branches[i] }
+proof fn rivals_have_spots(problem: Problem, limit: Size?, kept: [Copies]) {
+  require kept.size == min(problem.branches().size, limit else problem.branches().size),
+    every i, copies in kept { copies.branch() == problem.branches()[i] }
   claim every rival: Copies {
-    if is_true_match(problem, rival) { rival.is_no_deeper_than(all, problem.document) }
+    if is_true_match(problem, rival) { is_found_or_cut(problem, limit, rival, kept) }
   } by {
     node_has_core(problem, rival, 0)
     spot = problem.spot_in(0, rival.branch(), problem.document.ends[rival.branch()])
-    if branches.find(spot) is some(at) { prove all[at].is_within(rival, problem.document) }
+    if problem.branches().find(spot) is some(at) {
+      if at < kept.size {
+        prove kept[at].is_within(rival, problem.document)
+      } else {
+        prove every copies in kept { copies.branch() < spot }
+      }
+    }
   }
 }
 
@@ -250,27 +256,19 @@ pub spec fn may_be_true_match(problem: Problem, copies: Copies) -> Bool {
 
 // A rival that could displace a result is within that result's branch, so it ends by the horizon
 // too.
-internal proof fn first_copies_are_final(
-  problem: Problem,
-  limit: Size?,
-  all: [Copies],
-  kept: [Copies],
-) {
-  require problem.has_read_enough(limit), every copies in all { is_best_match(problem, copies) }
-  require all.size == problem.branches().size,
-    every i, copies in all { copies.branch() == problem.branches()[i] }
+internal proof fn first_copies_are_final(problem: Problem, limit: Size?, kept: [Copies]) {
+  require problem.has_read_enough(limit), every copies in kept { is_best_match(problem, copies) }
+  require kept.size == min(problem.branches().size, limit else problem.branches().size),
+    every i, copies in kept { copies.branch() == problem.branches()[i] }
   require every rival: Copies {
-    if is_true_match(problem, rival) { rival.is_no_deeper_than(all, problem.document) }
+    if is_true_match(problem, rival) { is_found_or_cut(problem, limit, rival, kept) }
   }
 
-  require identical(kept, all[..min(all.size, limit else all.size)])
   claim every rival: Copies {
     if may_be_true_match(problem, rival) {
-      (rival.is_no_deeper_than(kept, problem.document)
-          or (kept.size == limit and rival.is_right_of(kept, problem.document)))
-        and every copies in kept {
-          not rival.finishes_before(copies, problem.document) and not rival.adds_to(copies)
-        }
+      is_found_or_cut(problem, limit, rival, kept) and every copies in kept {
+        not rival.finishes_before(copies, problem.document) and not rival.adds_to(copies)
+      }
     }
   } by {
     ends = problem.document.ends

@@ -91,10 +91,15 @@ fn best_time(page: Tree<Element>, limit: Size) -> Duration {
   var times = List<Duration>()
   for _ in 0..20 {
     start = Clock.monotonic()
-    count = find(plain, page, (part, element) => part == element.label, limit).size
-      + find_copies(marked, page, (part, element) => part == element.label, limit).size
+
+    // One search is only a few ticks of the clock.
+    for _ in 0..25 {
+      count = find(plain, page, (part, element) => part == element.label, limit).size
+        + find_copies(marked, page, (part, element) => part == element.label, limit).size
+      if count != 2 * limit { fail WrongAnswer { case: "a timed search" } }
+    }
+
     times.push(Clock.monotonic() - start)
-    if count != 2 * limit { fail WrongAnswer { case: "a timed search" } }
   }
 
   times.min() else panic("there were tries")

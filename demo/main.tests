@@ -270,3 +270,15 @@ test "a price's section is the innermost one around it, with all that's inside t
 test "an amount in a name keeps its spaces" {
   expect offers(kettle(name: "<b>$</b> 5 voucher")) == "$ 5 voucher: was $30, now $24"
 }
+
+test "if no offer matches, the sale around them does, as README.md warns" {
+  page = redesigned_page.replace("$30", "").replace("$45", "")
+  expect offers(page) == "Winter sale: was $5, now $50"
+}
+
+test "the rules have the limits that README.md gives" {
+  expect offers(kettle(now: each("<noscript>$24</noscript>", "<details>$24</details>")))
+    == kettle_offer
+  expect offers(kettle(now: "$24<span>.</span>99")) == kettle_offer
+  expect offers(kettle(now: "<b>$24</b><p>.5 kg</p>")) == "Kettle: was $30, now $24.5 kg"
+}

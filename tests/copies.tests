@@ -53,6 +53,18 @@ test "a record that lacks a required member takes it from a later one, as README
   expect found("s([h p* x?]+)", page) == ["s0([h1 p2] [h3 x4] [h5] [h6 p7 p8] [h9 x10])"]
 }
 
+test "an optional part is left out if it's in another order, as README.md warns" {
+  expect found("s([h p? x?]+)", "s(h x p)") == ["s0([h1 p3])"]
+}
+
+test "an inner section with a heading hides the records around it, as README.md warns" {
+  expect found("s([h p*]+)", "s(h p h p s(h))") == ["s5([h6])"]
+}
+
+test "an optional part is missed if its parent takes an inner node, as README.md warns" {
+  expect found("s(d(h p?))", "s(d(d(h) p))") == ["s0(d2(h3))"]
+}
+
 test "groups nest" {
   expect found("s([h [k p*]*]+)", "s(h k p k h p k p)") == ["s0([h1 [k2 p3] [k4]] [h5 [k7 p8]])"]
 }

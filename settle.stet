@@ -51,6 +51,7 @@ internal fn all_copies(problem: Problem, limit: Size?) -> List<Copies> {
   proof search.kept_branches_are_read(problem, limit)
   var all = List<Copies>()
   for done, branch in branches {
+    // Each branch so far has its best match.
     invariant all.size == done
     invariant every i in 0..done {
       is_best_match(problem, all[i]) and all[i].branch() == branches[i]
@@ -62,10 +63,6 @@ internal fn all_copies(problem: Problem, limit: Size?) -> List<Copies> {
   // No spot is inside another, so each branch ends before the next one starts.
   prove every i in 0..branches.size {
     every j in i + 1..branches.size { problem.document.ends[branches[i]] <= branches[j] }
-  } by {
-    prove problem.is_spot(0, branches[i]),
-      problem.is_spot(0, branches[j]),
-      branches[i] < branches[j]
   }
 
   proof rivals_have_spots(problem, limit, all)

@@ -271,11 +271,7 @@ internal proof fn first_copies_are_final(problem: Problem, limit: Size?, kept: [
       }
     }
   } by {
-    ends = problem.document.ends
     search.kept_branches_are_read(problem, limit)
-    prove every copies in kept { ends[copies.branch()] <= problem.horizon }
-    prove rival.branch() < problem.document.size()
-    prove if ends[rival.branch()] <= problem.horizon { is_true_match(problem, rival) }
     prove every copies in kept {
       if rival.finishes_before(copies, problem.document) or rival.adds_to(copies) {
         rival.branch() == copies.branch()

@@ -4,6 +4,8 @@
 - In the demo, a price takes in text from "its section". Which is that, if sections nest? It's taken
   to be the innermost one around the price, with all that's inside it. So within an offer,
   `<section>$24</section>.99` is $24, and `$24<section>.99</section>` is $24.99.
+- Does rule 13 cover unshown markup whose tags don't pair up, such as `<div hidden><p>$1</div>`? It's
+  taken not to. The demo refuses that page, since it would have to guess where the hidden part ends.
 
 ## Rules that must always hold
 For a pattern with marks or groups, rules 1, 2 and 6 are about the pattern written out with a

@@ -282,3 +282,30 @@ test "the rules have the limits that README.md gives" {
   expect offers(kettle(now: "$24<span>.</span>99")) == kettle_offer
   expect offers(kettle(now: "<b>$24</b><p>.5 kg</p>")) == "Kettle: was $30, now $24.5 kg"
 }
+
+test "capitals and entities are read, and a third price is left out" {
+  prices = "<s>&#36;30</s><b>$24 &nbsp; each</b><b>$5</b>"
+  expect offers("<SECTION><H1>Salt &amp; pepper</H1>{prices}</SECTION>")
+    == "Salt & pepper: was $30, now $24 each"
+}
+
+test "only 0 to 9 continue a price" {
+  expect offers(kettle(now: "<b>$24</b><sup>.\u{665}</sup>")) == kettle_offer
+}
+
+test "an h4 isn't an offer's heading" { expect offers(kettle().replace("h2", "h4")) == "" }
+
+test "a page that's cut off prints no offer, and names the innermost node that's open" {
+  (rest, node) = each(
+    ("<section><h2>Mug</h2><s>$9</s><b>$6</b>", 8),
+    ("<div hidden>", 8),
+    ("Sale<div hidden>$1<b>$2</b><br><p>$3", 10),
+  )
+
+  var stdout = FakeStdout.new(), message = ""
+  with Console = edit stdout {
+    print_offers(kettle() + rest) catch e { message = "{e}" }
+  }
+
+  expect message == "node {node} was opened, but never closed" and stdout.out.is_empty()
+}

@@ -1,4 +1,4 @@
-import treesketch { BadPattern, Occurrence, Pattern, find_copies }
+import treesketch { BadPattern, Occurrence, Pattern, find, find_copies }
 import ./notation { sketch, tree }
 
 // Writes each result as its pattern would be written, with a label and a node for each copy.
@@ -65,6 +65,16 @@ test "an optional part is missed if its parent takes an inner node, as README.md
   expect found("s(d(h p?))", "s(d(d(h) p))") == ["s0(d2(h3))"]
 }
 
+test "a group with no mark has one copy" {
+  pattern = "s([h p?] k*)"
+  document = "b(s(h p h p k) s(h))"
+  expect found(pattern, document) == ["s1([h2 p3] k6)", "s7([h8])"]
+
+  groups = find_copies(sketch(pattern), tree(document), (part, node) => part == node)
+    .flat_map(root => root.copies(1))
+  expect groups.map(inner => (inner.node(), inner.branch())) == [(none, 1), (none, 7)]
+}
+
 test "groups nest" {
   expect found("s([h [k p*]*]+)", "s(h k p k h p k p)") == ["s0([h1 [k2 p3] [k4]] [h5 [k7 p8]])"]
 }
@@ -91,6 +101,8 @@ test "a limit gives the first few results" {
   expect found("s(h p? p)", "b(s(h p p) s(h p) s(h p))", limit: 2) == ["s1(h2 p3 p4)", "s5(h6 p7)"]
 }
 
+test "a limit of 1 finds a document of one node" { expect found("a(b*)", "a", limit: 1) == ["a0"] }
+
 test "a limit loses no copies from the end of the last result" {
   gap = each(0..40)
   expect found("s(h p*)", "b(s(h {"x ".repeat(gap)}p) s(h))", limit: 1) == ["s1(h2 p{gap + 3})"]
@@ -100,6 +112,8 @@ test "a refusal says why, and comes before the test is called" {
   (pattern, reason) = each(
     ("s(h)+", "root is optional or repeated"),
     ("[h p]", "root is a group"),
+    ("[p?]+", "root is a group"),
+    ("s([p?])+", "root is optional or repeated"),
     ("s([h? p*]+)", "part 1 of the pattern is a group with no required member"),
     ("s([])", "part 1 of the pattern is a group with no required member"),
   )
@@ -133,4 +147,19 @@ test "a test's failure is passed on, even from an optional part" {
     if part == 'b' and node == 'y' { fail Unreadable { node } }
     part == node
   }) fails Unreadable { node: 'y' }
+}
+
+test "of two calls that would fail, the one for the earlier node fails either search" {
+  expect find(tree("a(b)"), tree("x(y z)"), fail_twice) fails BadPair { part: 'b', node: 'x' }
+  expect find_copies(sketch("a([b]+)"), tree("x(y z)"), fail_twice) fails BadPair {
+    part: 'b',
+    node: 'x',
+  }
+}
+
+data BadPair { part: Char, node: Char }
+
+fn fail_twice(part: Char, node: Char) -> Bool {
+  if (part, node) is ('b', 'x') | ('a', 'y') { fail BadPair { part, node } }
+  part == node
 }

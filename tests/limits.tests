@@ -15,6 +15,7 @@ test "a limit gives the first few results" {
 test "if there are no more results than the limit, it gives them all" {
   expect found("s(h p)", sections, each(3, 10, 1 << 56)) == [[1, 2, 3], [6, 7, 9], [10, 11, 12]]
   expect found("s(h p)", "b(s(h) s(p h))", 1).is_empty()
+  expect found("a", "a", 1) == [[0]]
 }
 
 test "a limit of 0 gives nothing, and never calls the test" {

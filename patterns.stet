@@ -89,7 +89,13 @@ pub fn find_copies<Part, Node, E>(
 
   // Only reaching the limit can keep a failure of the test from being met.
   claim if succeeds and result.size != limit {
-    has_no_marked_failures(pattern, document, matches, document.size(), 0)
+    has_no_failures(
+      pattern,
+      document,
+      (piece, node) => piece.accepts(node, matches),
+      document.size(),
+      0,
+    )
   }
 
   // Any match at all, with any counts, has a result within its branch and none above it, unless the
@@ -109,7 +115,9 @@ pub fn find_copies<Part, Node, E>(
     }
   }
 
-  problem = problem_of(pattern, document, matches, limit)
+  roles = checked_roles(pattern)
+  problem =
+    problem_of(pattern, roles, document, (piece, node) => piece.accepts(node, matches), limit)
   shape = Frozen.of(pattern.shape)
   var roots = List<Occurrence>()
   results = all_copies(problem, limit)
@@ -219,6 +227,12 @@ fn Piece.role(self) -> Role {
   }
 }
 
+// A group has no node, so the user's test isn't called for it.
+fn Piece.accepts<T, Node, E>(self, node: Node, matches: fn(T, Node) -> Bool fails E) -> Bool
+    fails E {
+  self is :part(_, value) and matches(value, node)
+}
+
 // Returns the role of each part, or fails if the pattern has to be refused.
 fn checked_roles<T>(pattern: Pattern<T>) -> List<Role> fails BadPattern {
   claim succeeds == is_allowed(pattern)
@@ -240,49 +254,6 @@ fn checked_roles<T>(pattern: Pattern<T>) -> List<Role> fails BadPattern {
   }
 
   roles
-}
-
-// Checks the pattern, and then asks the test about each part and node, as far as the limit needs.
-fn problem_of<Part, Node, E>(
-  pattern: Pattern<Part>,
-  document: Tree<Node>,
-  matches: fn(Part, Node) -> Bool fails E,
-  limit: Size?,
-) -> Problem fails BadPattern | E {
-  claim if succeeds {
-    is_allowed(pattern)
-      and has_marked_answers(result, pattern, document, matches, result.horizon, 0)
-      and has_no_marked_failures(pattern, document, matches, result.horizon, 0)
-      and result.has_read_enough(limit)
-      and result.is_frugal(limit)
-      and every ask(_, _, node) returned _ { node < result.horizon }
-  }
-
-  var problem = Problem(pattern.shape, checked_roles(pattern), document.shape)
-  while problem.advance(limit) is some(from) {
-    invariant has_marked_answers(problem, pattern, document, matches, problem.horizon, 0)
-    invariant has_no_marked_failures(pattern, document, matches, problem.horizon, 0)
-    invariant problem.is_frugal(limit)
-    invariant every ask(_, _, asked) returned _ { asked < problem.horizon }
-    decreases document.size() - problem.horizon
-
-    spec advanced = problem
-    for node in from..problem.horizon {
-      for part in 0..pattern.size() {
-        invariant problem.agrees_before(advanced, from)
-        invariant has_marked_answers(problem, pattern, document, matches, node, part)
-        invariant has_no_marked_failures(pattern, document, matches, node, part)
-
-        if pattern.value(part) is :part(_, value) and ask(value, document, node, matches) {
-          problem.allow(part, node)
-        }
-      }
-    }
-
-    proof search.stays_frugal(advanced, problem, limit, from)
-  }
-
-  problem
 }
 
 // The claims above are written in terms of these definitions, and those in copies.stet.
@@ -323,43 +294,4 @@ spec fn passes<Part, Node, E>(
   require part < pattern.size(), node < document.size()
 
   pattern.value(part) is :part(_, value) and matches(value, document.value(node)) returns true
-}
-
-// `has_no_failures`, for a pattern with marks and groups.
-spec fn has_no_marked_failures<Part, Node, E>(
-  pattern: Pattern<Part>,
-  document: Tree<Node>,
-  matches: fn(Part, Node) -> Bool fails E,
-  next_node: Int,
-  next_part: Int,
-) -> Bool {
-  every node in 0..document.size() {
-    every part in 0..pattern.size() {
-      if (node < next_node or (node == next_node and part < next_part))
-          and pattern.value(part) is :part(_, value) {
-        matches(value, document.value(node)) returns _
-      }
-    }
-  }
-}
-
-// `has_answers`, for a pattern with marks and groups.
-spec fn has_marked_answers<Part, Node, E>(
-  problem: Problem,
-  pattern: Pattern<Part>,
-  document: Tree<Node>,
-  matches: fn(Part, Node) -> Bool fails E,
-  next_node: Int,
-  next_part: Int,
-) -> Bool {
-  identical(problem.pattern, pattern.shape)
-    and identical(problem.document, document.shape)
-    and problem.roles == roles_of(pattern)
-    and every part in 0..pattern.size() {
-      every node in 0..document.size() {
-        problem.candidates[part].has(node)
-          == ((node < next_node or (node == next_node and part < next_part))
-            and passes(pattern, document, matches, part, node))
-      }
-    }
 }

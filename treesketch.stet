@@ -2,7 +2,7 @@
 
 pub module
 
-part patterns, proofs/trees
+part patterns, reading, proofs/trees
 
 import ./copies { Copies }
 import ./marks { Role, are_allowed, has_required_member }
@@ -66,28 +66,7 @@ pub fn find<Part, Node, E>(
     }
   }
 
-  var problem = Problem(pattern.shape, List.filled(pattern.size(), Role {}), document.shape)
-  while problem.advance(limit) is some(from) {
-    invariant has_answers(problem, pattern, document, matches, problem.horizon, 0)
-    invariant has_no_failures(pattern, document, matches, problem.horizon, 0)
-    invariant problem.is_frugal(limit)
-    invariant every ask(_, _, asked) returned _ { asked < problem.horizon }
-    decreases document.size() - problem.horizon
-
-    spec advanced = problem
-    for node in from..problem.horizon {
-      for part in 0..pattern.size() {
-        invariant problem.agrees_before(advanced, from)
-        invariant has_answers(problem, pattern, document, matches, node, part)
-        invariant has_no_failures(pattern, document, matches, node, part)
-
-        if ask(pattern.value(part), document, node, matches) { problem.allow(part, node) }
-      }
-    }
-
-    proof search.stays_frugal(advanced, problem, limit, from)
-  }
-
+  problem = problem_of(pattern, List.filled(pattern.size(), Role {}), document, matches, limit)
   var all = problem.solve()
   spec solved = all
   if limit is some(most) { all.truncate(most) }
@@ -97,19 +76,6 @@ pub fn find<Part, Node, E>(
   }
 
   all
-}
-
-// Every call of the user's test goes through here, so that claims can say which nodes it's asked
-// about.
-fn ask<Part, Node, E>(
-  part: Part,
-  document: Tree<Node>,
-  node: Size,
-  matches: fn(Part, Node) -> Bool fails E,
-) -> Bool fails E {
-  require node < document.size()
-
-  matches(part, document.value(node))
 }
 
 // An ordered tree, for a pattern or a document. A node is named by its number in document order:
@@ -470,41 +436,4 @@ pub spec fn finishes_no_later<Part, Node>(
         or document.is_above(rival[part], nodes[part])
     }
   }
-}
-
-// Whether the test fails for none of the pairs that come before this one.
-spec fn has_no_failures<Part, Node, E>(
-  pattern: Tree<Part>,
-  document: Tree<Node>,
-  matches: fn(Part, Node) -> Bool fails E,
-  next_node: Int,
-  next_part: Int,
-) -> Bool {
-  every node in 0..document.size() {
-    every part in 0..pattern.size() {
-      if node < next_node or (node == next_node and part < next_part) {
-        matches(pattern.value(part), document.value(node)) returns _
-      }
-    }
-  }
-}
-
-// Whether the candidates are the test's answers, for the pairs that come before this one.
-spec fn has_answers<Part, Node, E>(
-  problem: Problem,
-  pattern: Tree<Part>,
-  document: Tree<Node>,
-  matches: fn(Part, Node) -> Bool fails E,
-  next_node: Int,
-  next_part: Int,
-) -> Bool {
-  identical(problem.pattern, pattern.shape)
-    and identical(problem.document, document.shape)
-    and every part in 0..pattern.size() {
-      every node in 0..document.size() {
-        problem.candidates[part].has(node)
-          == ((node < next_node or (node == next_node and part < next_part))
-            and matches(pattern.value(part), document.value(node)) returns true)
-      }
-    }
 }

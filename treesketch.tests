@@ -32,7 +32,14 @@ test "a group's required member may repeat, or be a group" {
 fn spots(pattern: Str, document: Str) -> List<List<Size>> {
   parts = sketch(pattern)
   nodes = tree(document)
-  problem_of(parts, nodes, (part, node) => part == node, none).all_spots().map(set => set.list())
+  problem = problem_of(
+    parts,
+    checked_roles(parts),
+    nodes,
+    (piece, node) => piece is :part(_, label) and label == node,
+    none,
+  )
+  problem.all_spots().map(set => set.list())
 }
 
 test "a part's spots are where its own core fits" {

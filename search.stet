@@ -124,6 +124,11 @@ pub spec fn Problem.agrees_before(self, other: Problem, stop: Int) -> Bool {
 // Returns the root's spots, in order.
 pub spec fn Problem.branches(self) -> [Size] { @branches_before(@document.size()) }
 
+// Returns as many of those as the limit asks for.
+pub spec fn Problem.kept_branches(self, limit: Size?) -> [Size] {
+  @branches()[..min(@branches().size, limit else @branches().size)]
+}
+
 pub spec fn Problem.has_results_by(self, count: Size, stop: Int) -> Bool {
   count == 0 or (count <= @branches().size and @document.ends[@branches()[count - 1]] <= stop)
 }
@@ -178,31 +183,53 @@ pub spec fn Problem.is_earliest(self, nodes: [Size]) -> Bool {
   }
 }
 
-// Whether these are the earliest matches of all the smallest branches, in order.
-pub spec fn Problem.is_solved_by(self, all: [Match]) -> Bool {
-  (every found in all { @is_match(found.nodes) and @is_earliest(found.nodes) })
-    and (every i in 0..all.size {
-      every j in i + 1..all.size { @document.ends[all[i].branch()] <= all[j].branch() }
-    })
-    and every rival: List<Size> {
-      if @is_match(rival) {
-        any found in all { rival[0] <= found.branch() < @document.ends[rival[0]] }
-      }
-    }
+// Whether there's a result within this branch, or the limit was reached to its left.
+pub spec fn Problem.is_found_or_cut(self, branch: Size, kept: [Match], limit: Size?) -> Bool {
+  require branch < @document.size(), every found in kept { @is_match(found.nodes) }
+
+  (any found in kept { branch <= found.branch() < @document.ends[branch] })
+    or (kept.size == limit and every found in kept { @document.ends[found.branch()] <= branch })
 }
 
-// Returns a match for each of the smallest branches that contain the pattern.
-internal fn Problem.solve(self) -> List<Match> {
-  proved require @is_plain()
-  claim @is_solved_by(result)
-  claim result.size == @branches().size,
+// Returns the branches that get a result, which are the root's first spots, up to the limit. One
+// after those may run far past the horizon, so both searches drop it before they place any parts.
+internal fn Problem.first_branches(self, spots: [BitSet], limit: Size?) -> List<Size> {
+  proved require @has_spots(spots, 0), @has_read_enough(limit)
+  claim result == @kept_branches(limit)
+  claim every branch in result { @is_spot(0, branch) and @document.ends[branch] <= @horizon }
+
+  // No spot is inside another, so each branch ends before the next one starts.
+  claim every i in 0..result.size {
+    every j in i + 1..result.size { @document.ends[result[i]] <= result[j] }
+  }
+
+  var branches = spots[0].list()
+  proof spots_are_branches(self, branches)
+  if limit is some(most) { branches.truncate(most) }
+  proof kept_branches_are_read(self, limit)
+  branches
+}
+
+// Returns the earliest match in each of the smallest branches that contain the pattern, up to the
+// limit.
+internal fn Problem.solve(self, limit: Size?) -> List<Match> {
+  proved require @is_plain(), @has_read_enough(limit)
+  claim every found in result { @is_match(found.nodes) and @is_earliest(found.nodes) }
+  claim result.size == @kept_branches(limit).size,
     every i, found in result { found.branch() == @branches()[i] }
+  claim every i in 0..result.size {
+    every j in i + 1..result.size { @document.ends[result[i].branch()] <= result[j].branch() }
+  }
+
+  claim every rival: List<Size> {
+    if @is_match(rival) { @is_found_or_cut(rival[0], result, limit) }
+  }
+
   claim never panics
   claim terminates
 
   spots = @all_spots()
-  branches = spots[0].list()
-  proof spots_are_branches(self, branches)
+  branches = @first_branches(spots, limit)
   var all = List<Match>()
   for done, branch in branches {
     invariant all.size == done
@@ -213,25 +240,7 @@ internal fn Problem.solve(self) -> List<Match> {
     all.push(Match { nodes: @place_parts(spots, branch) })
   }
 
-  // No spot is inside another, so each branch ends before the next one starts.
-  prove every i in 0..branches.size {
-    every j in i + 1..branches.size { @document.ends[branches[i]] <= branches[j] }
-  } by {
-    prove @is_spot(0, branches[i]), @is_spot(0, branches[j]), branches[i] < branches[j]
-  }
-
-  // The root fits at any match's branch, so it has a spot in there.
-  prove every rival: List<Size> {
-    if @is_match(rival) {
-      any found in all { rival[0] <= found.branch() < @document.ends[rival[0]] }
-    }
-  } by {
-    matched_parts_fit(self, rival, 0)
-    spot = @spot_in(0, rival[0], @document.ends[rival[0]])
-    prove branches.has(spot)
-    if branches.find(spot) is some(at) { prove all[at].branch() == spot }
-  }
-
+  proof matches_have_spots(self, limit, all)
   all
 }
 

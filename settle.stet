@@ -21,7 +21,7 @@ import ./shape { Draft, Shape }
 internal fn all_copies(problem: Problem, limit: Size?) -> List<Copies> {
   proved require are_allowed(problem.roles, problem.pattern), problem.has_read_enough(limit)
   claim every copies in result { is_best_match(problem, copies) }
-  claim result.size == min(problem.branches().size, limit else problem.branches().size),
+  claim result.size == problem.kept_branches(limit).size,
     every i, copies in result { copies.branch() == problem.branches()[i] }
   claim every i in 0..result.size {
     every j in i + 1..result.size {
@@ -43,12 +43,7 @@ internal fn all_copies(problem: Problem, limit: Size?) -> List<Copies> {
     next_required: next_required_of_each(problem),
   }
 
-  var branches = guide.spots[0].list()
-  proof search.spots_are_branches(problem, branches)
-
-  // A branch after the limit may run far past the horizon, so it's dropped before it's settled.
-  if limit is some(most) { branches.truncate(most) }
-  proof search.kept_branches_are_read(problem, limit)
+  branches = problem.first_branches(guide.spots, limit)
   var all = List<Copies>()
   for done, branch in branches {
     // Each branch so far has its best match.
@@ -58,11 +53,6 @@ internal fn all_copies(problem: Problem, limit: Size?) -> List<Copies> {
     }
 
     all.push(guide.settle(branch))
-  }
-
-  // No spot is inside another, so each branch ends before the next one starts.
-  prove every i in 0..branches.size {
-    every j in i + 1..branches.size { problem.document.ends[branches[i]] <= branches[j] }
   }
 
   proof rivals_have_spots(problem, limit, all)

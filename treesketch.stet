@@ -67,10 +67,8 @@ pub fn find<Part, Node, E>(
   }
 
   problem = problem_of(pattern, List.filled(pattern.size(), Role {}), document, matches, limit)
-  var all = problem.solve()
-  spec solved = all
-  if limit is some(most) { all.truncate(most) }
-  proof search.first_matches_are_final(problem, limit, solved, all)
+  all = problem.solve(limit)
+  proof search.first_matches_are_final(problem, limit, all)
   prove every rival: List<Size> {
     if is_match(pattern, document, matches, rival) { problem.may_match(rival) }
   }

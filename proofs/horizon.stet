@@ -149,16 +149,39 @@ proof fn earliest_is_final(problem: Problem, nodes: List<Size>, rival: [Size], p
   prove mixed[parent] == nodes[parent], mixed[part] == rival[part]
 }
 
-internal proof fn first_matches_are_final(
-  problem: Problem,
-  limit: Size?,
-  all: [Match],
-  kept: [Match],
-) {
-  require problem.has_read_enough(limit), problem.is_solved_by(all)
-  require all.size == problem.branches().size,
-    every i, found in all { found.branch() == problem.branches()[i] }
-  require kept == all[..min(all.size, limit else all.size)]
+// The root fits at any match's branch, so it has a spot in there.
+proof fn matches_have_spots(problem: Problem, limit: Size?, kept: [Match]) {
+  require problem.is_plain(), every found in kept { problem.is_match(found.nodes) }
+  require kept.size == problem.kept_branches(limit).size,
+    every i, found in kept { found.branch() == problem.branches()[i] }
+  claim every rival: List<Size> {
+    if problem.is_match(rival) { problem.is_found_or_cut(rival[0], kept, limit) }
+  } by {
+    matched_parts_fit(problem, rival, 0)
+    spot = problem.spot_in(0, rival[0], problem.document.ends[rival[0]])
+    prove problem.branches().has(spot)
+    if problem.branches().find(spot) is some(at) {
+      if at < kept.size {
+        prove kept[at].branch() == spot
+      } else {
+        prove every found in kept { found.branch() < spot }
+      }
+    }
+  }
+}
+
+internal proof fn first_matches_are_final(problem: Problem, limit: Size?, kept: [Match]) {
+  require problem.has_read_enough(limit),
+    every found in kept {
+      problem.is_match(found.nodes) and problem.is_earliest(found.nodes)
+    }
+
+  require kept.size == problem.kept_branches(limit).size,
+    every i, found in kept { found.branch() == problem.branches()[i] }
+  require every rival: List<Size> {
+    if problem.is_match(rival) { problem.is_found_or_cut(rival[0], kept, limit) }
+  }
+
   claim every rival: List<Size> {
     if problem.may_match(rival) { problem.is_outdone(rival, kept, limit) }
   } by {
@@ -185,14 +208,12 @@ pub spec fn Problem.is_outdone(self, rival: [Size], kept: [Match], limit: Size?)
   require @may_match(rival), every found in kept { @is_match(found.nodes) }
 
   ends = @document.ends
-  ((any found in kept { rival[0] <= found.branch() < ends[rival[0]] })
-      or (kept.size == limit and every found in kept { ends[found.branch()] <= rival[0] }))
-    and every found in kept {
-      not (found.branch() < rival[0] < ends[found.branch()]) and every part in 1..rival.size {
-        if rival[@pattern.parents[part]] == found.nodes[@pattern.parents[part]] {
-          ends[found.nodes[part]] <= rival[part]
-            or rival[part] <= found.nodes[part] < ends[rival[part]]
-        }
+  @is_found_or_cut(rival[0], kept, limit) and every found in kept {
+    not (found.branch() < rival[0] < ends[found.branch()]) and every part in 1..rival.size {
+      if rival[@pattern.parents[part]] == found.nodes[@pattern.parents[part]] {
+        ends[found.nodes[part]] <= rival[part]
+          or rival[part] <= found.nodes[part] < ends[rival[part]]
       }
     }
+  }
 }

@@ -205,7 +205,7 @@ proof fn greedy_is_earliest(problem: Problem, progress: Progress, copies: Copies
 
 // The root's core fits at any match's branch, so it has a spot in there.
 proof fn rivals_have_spots(problem: Problem, limit: Size?, kept: [Copies]) {
-  require kept.size == min(problem.branches().size, limit else problem.branches().size),
+  require kept.size == problem.kept_branches(limit).size,
     every i, copies in kept { copies.branch() == problem.branches()[i] }
   claim every rival: Copies {
     if is_true_match(problem, rival) { is_found_or_cut(problem, limit, rival, kept) }
@@ -258,7 +258,7 @@ pub spec fn may_be_true_match(problem: Problem, copies: Copies) -> Bool {
 // too.
 internal proof fn first_copies_are_final(problem: Problem, limit: Size?, kept: [Copies]) {
   require problem.has_read_enough(limit), every copies in kept { is_best_match(problem, copies) }
-  require kept.size == min(problem.branches().size, limit else problem.branches().size),
+  require kept.size == problem.kept_branches(limit).size,
     every i, copies in kept { copies.branch() == problem.branches()[i] }
   require every rival: Copies {
     if is_true_match(problem, rival) { is_found_or_cut(problem, limit, rival, kept) }

@@ -182,11 +182,11 @@ pub fn find_itself(tree: Tree<Int>) -> List<Match> {
   all
 }
 
-// Ascending numbers below a limit each leave room for the ones before and after them.
-proof fn ascent_is_bounded(numbers: [Size], limit: Int) {
+// Ascending numbers below a bound each leave room for the ones before and after them.
+proof fn ascent_is_bounded(numbers: [Size], bound: Int) {
   require every i in 1..numbers.size { numbers[i - 1] < numbers[i] }
-  require every number in numbers { number < limit }
-  claim every i, number in numbers { i <= number <= limit - (numbers.size - i) }
+  require every number in numbers { number < bound }
+  claim every i, number in numbers { i <= number <= bound - (numbers.size - i) }
 }
 
 // Adding wrappers or unrelated nodes never makes a pattern stop being found. `moved` gives the

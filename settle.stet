@@ -1,8 +1,9 @@
 // Chooses the copies of a pattern's parts, in each branch where its core fits.
 //
 // Room is reserved from right to left, and nodes are chosen from left to right. Putting all that's
-// required or already counted as far right as it'll go gives each child a *limit*, which it has to
-// end by. The child then gets as many copies as fit between that and the nodes that are taken.
+// required or already counted as far right as it'll go gives each child a *deadline*, which is the
+// position in the document that it has to end by. The child then gets as many copies as fit between
+// that and the nodes that are taken.
 //
 // Each step reads only the stretch between those two. No node is in more than two of a child's
 // stretches, since a third would mean that a repeated group around the child had room for another
@@ -139,17 +140,17 @@ fn next_required_of_each(problem: Problem) -> List<Size> {
   next
 }
 
-// Returns the part's last spot that lies wholly within from..limit.
-fn Guide.last_spot(self, part: Size, from: Size, limit: Size) -> Size? {
-  proved require @is_right(), part < @problem.pattern.size(), limit <= @problem.document.size()
-  spec last = last_fit(@problem, part, limit)
+// Returns the part's last spot that lies wholly within from..deadline.
+fn Guide.last_spot(self, part: Size, from: Size, deadline: Size) -> Size? {
+  proved require @is_right(), part < @problem.pattern.size(), deadline <= @problem.document.size()
+  spec last = last_fit(@problem, part, deadline)
 
   claim if result is some(spot) { from <= spot and spot == last } else { last < from }
 
-  for node in reverse from..limit {
+  for node in reverse from..deadline {
     invariant last < node
 
-    if @spots[part].has(node) and @problem.document.ends[node] <= limit { return node }
+    if @spots[part].has(node) and @problem.document.ends[node] <= deadline { return node }
   }
 
   none
@@ -175,29 +176,29 @@ fn Guide.core_members(self, group: Size) -> List<Size> {
   members
 }
 
-// Returns how late the core of one copy of the part can start, if it fits within from..limit.
-fn Guide.latest_start(self, part: Size, from: Size, limit: Size) -> Size? {
+// Returns how late the core of one copy of the part can start, if it fits within from..deadline.
+fn Guide.latest_start(self, part: Size, from: Size, deadline: Size) -> Size? {
   proved require @is_right(),
     part < @problem.pattern.size(),
-    from <= limit <= @problem.document.size()
-  spec latest = copy_start(@problem, part, limit)
+    from <= deadline <= @problem.document.size()
+  spec latest = copy_start(@problem, part, deadline)
 
   claim if result is some(start) { from <= start and start == latest } else { latest < from }
 
-  if not @problem.roles[part].is_group { return @last_spot(part, from, limit) }
+  if not @problem.roles[part].is_group { return @last_spot(part, from, deadline) }
 
   members = @core_members(part)
   proof skipping_keeps_start(
     @problem,
     after_members(@problem, part, members, members.size),
     @problem.pattern.ends[part],
-    limit,
+    deadline,
   )
-  var start = limit
+  var start = deadline
   for i, member in reverse members {
-    invariant from <= start and start == members_start(@problem, part, members, i, limit)
+    invariant from <= start and start == members_start(@problem, part, members, i, deadline)
 
-    proof member_takes_its_turn(@problem, part, members, i, limit)
+    proof member_takes_its_turn(@problem, part, members, i, deadline)
     start = try @last_spot(member, from, start)
   }
 
@@ -205,16 +206,16 @@ fn Guide.latest_start(self, part: Size, from: Size, limit: Size) -> Size? {
 }
 
 // Work that's left inside the copy `parent`: to count a part's copies, or to place one of them.
-data Task { step: Step, part: Size, parent: Size, limit: Size }
+data Task { step: Step, part: Size, parent: Size, deadline: Size }
 type Step = count | place
 
 // The copies so far. The nodes before `from` have been taken or passed over. The proofs keep the
-// limit that each copy had.
+// deadline that each copy had.
 data Progress {
   draft: Draft,
   parts: List<Size>,
   nodes: List<Size?>,
-  limits: ProofOnly<List<Size>>,
+  deadlines: ProofOnly<List<Size>>,
   from: Size,
 }
 
@@ -233,7 +234,7 @@ fn Guide.settle(self, branch: Size) -> Copies {
     draft: Draft.new(),
     parts: [0],
     nodes: [branch],
-    limits: proof_only([end]),
+    deadlines: proof_only([end]),
     from: branch + 1,
   }
 
@@ -322,15 +323,16 @@ fn Guide.plan_children(self, progress: Progress, end: Size, edit tasks: List<Tas
 
   parent = progress.draft.current
   children = @children[progress.parts[parent]]
-  var limit = end
+  var deadline = end
   for i, part in reverse children {
-    invariant limit <= end and (i == 0 or limit == rest_start(@problem, children[i - 1], end))
+    invariant deadline <= end and (i == 0 or deadline == rest_start(@problem, children[i - 1], end))
     invariant plans_are_for(@problem, tasks, old tasks, children, i, parent, end)
 
     proof child_takes_its_turn(@problem, part, end)
-    tasks.push(Task { step: :count, part, parent, limit })
+    tasks.push(Task { step: :count, part, parent, deadline })
     if @problem.roles[part].mark.is_required {
-      limit = @latest_start(part, progress.from, limit) else panic("a copy has room for its core")
+      deadline =
+        @latest_start(part, progress.from, deadline) else panic("a copy has room for its core")
     }
   }
 
@@ -341,19 +343,19 @@ fn Guide.plan_children(self, progress: Progress, end: Size, edit tasks: List<Tas
 fn Guide.plan_copies(self, task: Task, from: Size, edit tasks: List<Task>) {
   proved require @is_right(),
     task.part < @problem.pattern.size(),
-    from <= task.limit <= @problem.document.size()
+    from <= task.deadline <= @problem.document.size()
   claim are_counted(@problem, tasks, old tasks, task, from)
   claim are_enough(@problem, tasks, old tasks, task, from)
 
-  var limit = task.limit
-  while @latest_start(task.part, from, limit) is some(start) {
-    invariant from <= limit and leave_room_until(@problem, tasks, old tasks, task, limit)
-    decreases limit
+  var deadline = task.deadline
+  while @latest_start(task.part, from, deadline) is some(start) {
+    invariant from <= deadline and leave_room_until(@problem, tasks, old tasks, task, deadline)
+    decreases deadline
 
-    proof copy_needs_room(@problem, task.part, limit)
-    tasks.push(Task { ..task, step: :place, limit })
+    proof copy_needs_room(@problem, task.part, deadline)
+    tasks.push(Task { ..task, step: :place, deadline })
     if not @problem.roles[task.part].mark.repeats { break }
-    limit = start
+    deadline = start
   }
 }
 
@@ -366,14 +368,21 @@ fn Guide.open_copy(self, task: Task, edit progress: Progress) -> Size {
 
   progress.draft.open()
   progress.parts.push(task.part)
-  progress.limits = proof_only(progress.limits + [task.limit])
+  progress.deadlines = proof_only(progress.deadlines + [task.deadline])
   if @problem.roles[task.part].is_group {
     progress.nodes.push(none)
-    return task.limit
+    return task.deadline
   }
 
   next = @spots[task.part].first_from(progress.from)
-  proof first_spot_has_room(@problem, @spots[task.part], task.part, progress.from, task.limit, next)
+  proof first_spot_has_room(
+    @problem,
+    @spots[task.part],
+    task.part,
+    progress.from,
+    task.deadline,
+    next,
+  )
   node = next else panic("a copy that was counted has room")
   progress.nodes.push(node)
   progress.from = node + 1

@@ -276,7 +276,7 @@ test "if no offer matches, the sale around them does, as README.md warns" {
   expect offers(page) == "Winter sale: was $5, now $50"
 }
 
-test "the rules have the limits that README.md gives" {
+test "the rules have the gaps that README.md gives" {
   expect offers(kettle(now: each("<noscript>$24</noscript>", "<details>$24</details>")))
     == kettle_offer
   expect offers(kettle(now: "$24<span>.</span>99")) == kettle_offer

@@ -1,21 +1,21 @@
-// Why settling tries each limit that a copy could have. Nothing here is compiled.
+// Why settling tries each deadline that a copy could have. Nothing here is compiled.
 
 part of settle
 
 // Returns where a copy's children have to end by.
 spec fn Progress.end_of(self, problem: Problem, at: Int) -> Size {
-  require @has_limits(problem), 0 <= at < @parts.size
+  require @has_deadlines(problem), 0 <= at < @parts.size
 
-  if @nodes[at] is some(node) { problem.document.ends[node] } else { @limits[at] }
+  if @nodes[at] is some(node) { problem.document.ends[node] } else { @deadlines[at] }
 }
 
-spec fn Progress.has_limits(self, problem: Problem) -> Bool {
-  @is_written(problem) and @limits.size == @parts.size
+spec fn Progress.has_deadlines(self, problem: Problem) -> Bool {
+  @is_written(problem) and @deadlines.size == @parts.size
 }
 
-// Returns the limit of the child's last copy in `outer`.
-spec fn Progress.last_limit(self, problem: Problem, outer: Int, child: Int) -> Int {
-  require @has_limits(problem), 0 <= outer < @parts.size, 0 < child < problem.pattern.size()
+// Returns the deadline of the child's last copy in `outer`.
+spec fn Progress.last_deadline(self, problem: Problem, outer: Int, child: Int) -> Int {
+  require @has_deadlines(problem), 0 <= outer < @parts.size, 0 < child < problem.pattern.size()
 
   rest_start(problem, child, @end_of(problem, outer))
 }
@@ -42,29 +42,29 @@ spec fn Progress.was_taken(self, problem: Problem, outer: Int, child: Int, posit
   }
 }
 
-// Whether the child has a copy before `stop` with this limit, or had no room for one.
+// Whether the child has a copy before `stop` with this deadline, or had no room for one.
 spec fn Progress.has_tried(
   self,
   problem: Problem,
   stop: Int,
   outer: Int,
   child: Int,
-  limit: Int,
+  deadline: Int,
 ) -> Bool {
   opaque
 
-  require @has_limits(problem), 0 <= child < problem.pattern.size(), -1 <= limit
+  require @has_deadlines(problem), 0 <= child < problem.pattern.size(), -1 <= deadline
 
-  @was_taken(problem, outer, child, copy_start(problem, child, limit))
-    or any at in 1..stop { @is_copy_in(at, outer, child) and @limits[at] == limit }
+  @was_taken(problem, outer, child, copy_start(problem, child, deadline))
+    or any at in 1..stop { @is_copy_in(at, outer, child) and @deadlines[at] == deadline }
 }
 
-// A child's limits make a chain. It begins with its last limit, each next one is where a copy that
-// ends at this one can start, and it only stops where its mark or a lack of room says so.
+// A child's deadlines make a chain. It begins with its last deadline, each next one is where a copy
+// that ends at this one can start, and it only stops where its mark or a lack of room says so.
 spec fn is_thorough(problem: Problem, progress: Progress, tasks: [Task]) -> Bool {
   opaque
 
-  progress.has_limits(problem)
+  progress.has_deadlines(problem)
     and (every outer in 0..progress.parts.size {
       every child in 0..problem.pattern.size() {
         if problem.pattern.is_child(child, progress.parts[outer]) {
@@ -85,11 +85,11 @@ spec fn Progress.chain_begins(
 ) -> Bool {
   opaque
 
-  require @has_limits(problem), 0 <= outer < @parts.size, 0 < child < problem.pattern.size()
+  require @has_deadlines(problem), 0 <= outer < @parts.size, 0 < child < problem.pattern.size()
 
-  limit = @last_limit(problem, outer, child)
-  @has_tried(problem, @parts.size, outer, child, limit) or any task in tasks {
-    task.parent == outer and task.part == child and task.limit == limit
+  deadline = @last_deadline(problem, outer, child)
+  @has_tried(problem, @parts.size, outer, child, deadline) or any task in tasks {
+    task.parent == outer and task.part == child and task.deadline == deadline
   }
 }
 
@@ -100,48 +100,48 @@ spec fn Task.places(self, outer: Int, child: Int) -> Bool {
 spec fn Progress.copy_is_linked(self, problem: Problem, tasks: [Task], at: Int) -> Bool {
   opaque
 
-  require @has_limits(problem), 0 < at < @parts.size
+  require @has_deadlines(problem), 0 < at < @parts.size
 
   outer = @draft.parents[at]
   part = @parts[at]
-  limit = @limits[at]
-  @end_of(problem, at) <= limit <= @end_of(problem, outer)
+  deadline = @deadlines[at]
+  @end_of(problem, at) <= deadline <= @end_of(problem, outer)
     and (if problem.roles[part].mark.repeats {
-      @has_tried(problem, at, outer, part, copy_start(problem, part, limit))
+      @has_tried(problem, at, outer, part, copy_start(problem, part, deadline))
     })
-    and (limit == @last_limit(problem, outer, part)
+    and (deadline == @last_deadline(problem, outer, part)
       or (any later in at + 1..@parts.size {
-        @is_copy_in(later, outer, part) and limit == copy_start(problem, part, @limits[later])
+        @is_copy_in(later, outer, part) and deadline == copy_start(problem, part, @deadlines[later])
       })
-      or any task in tasks { task.places(outer, part) and limit == task.start(problem) })
+      or any task in tasks { task.places(outer, part) and deadline == task.start(problem) })
 }
 
 spec fn Progress.task_is_linked(self, problem: Problem, tasks: [Task], i: Int) -> Bool {
   opaque
 
-  require @has_limits(problem), 0 <= i < tasks.size
+  require @has_deadlines(problem), 0 <= i < tasks.size
 
   task = tasks[i]
   task.parent < @parts.size
     and 0 < task.part < problem.pattern.size()
-    and task.limit <= @end_of(problem, task.parent)
+    and task.deadline <= @end_of(problem, task.parent)
     and (if task.step == :place and problem.roles[task.part].mark.repeats {
       @has_tried(problem, @parts.size, task.parent, task.part, task.start(problem))
         or (i + 1 < tasks.size
           and tasks[i + 1].places(task.parent, task.part)
-          and tasks[i + 1].limit == task.start(problem))
+          and tasks[i + 1].deadline == task.start(problem))
     })
-    and (task.limit == @last_limit(problem, task.parent, task.part)
+    and (task.deadline == @last_deadline(problem, task.parent, task.part)
       or (i > 0
         and tasks[i - 1].places(task.parent, task.part)
-        and task.limit == tasks[i - 1].start(problem)))
+        and task.deadline == tasks[i - 1].start(problem)))
 }
 
-spec fn Progress.keeps_limits(self, problem: Problem, before: Progress) -> Bool {
+spec fn Progress.keeps_deadlines(self, problem: Problem, before: Progress) -> Bool {
   @extends(problem, before)
-    and @has_limits(problem)
-    and before.has_limits(problem)
-    and every at in 0..before.parts.size { @limits[at] == before.limits[at] }
+    and @has_deadlines(problem)
+    and before.has_deadlines(problem)
+    and every at in 0..before.parts.size { @deadlines[at] == before.deadlines[at] }
 }
 
 proof fn stays_tried(
@@ -151,18 +151,18 @@ proof fn stays_tried(
   stop: Int,
   outer: Size,
   child: Size,
-  limit: Int,
+  deadline: Int,
 ) {
-  require after.keeps_limits(problem, before),
+  require after.keeps_deadlines(problem, before),
     outer < before.parts.size,
     child < problem.pattern.size(),
-    -1 <= limit
-  claim if before.has_tried(problem, stop, outer, child, limit) {
-    after.has_tried(problem, stop, outer, child, limit)
-      and after.has_tried(problem, after.parts.size, outer, child, limit)
+    -1 <= deadline
+  claim if before.has_tried(problem, stop, outer, child, deadline) {
+    after.has_tried(problem, stop, outer, child, deadline)
+      and after.has_tried(problem, after.parts.size, outer, child, deadline)
   }
 
-  position = copy_start(problem, child, limit)
+  position = copy_start(problem, child, deadline)
   prove every first in 0..=before.parts.size {
     if before.precedes(first, outer, child) and before.is_taken(problem, first, outer, position) {
       after.was_taken(problem, outer, child, position)
@@ -172,7 +172,7 @@ proof fn stays_tried(
 
 // Opening or closing a copy breaks none of the links that there were.
 proof fn links_are_kept(problem: Problem, before: Progress, after: Progress, tasks: [Task]) {
-  require after.keeps_limits(problem, before), is_thorough(problem, before, tasks)
+  require after.keeps_deadlines(problem, before), is_thorough(problem, before, tasks)
 
   spec size = before.parts.size
 
@@ -191,12 +191,12 @@ proof fn links_are_kept(problem: Problem, before: Progress, after: Progress, tas
       size,
       outer,
       child,
-      before.last_limit(problem, outer, child),
+      before.last_deadline(problem, outer, child),
     )
   }
 
   claim every at in 1..size { after.copy_is_linked(problem, tasks, at) } by {
-    start = copy_start(problem, before.parts[at], before.limits[at])
+    start = copy_start(problem, before.parts[at], before.deadlines[at])
     stays_tried(problem, before, after, at, before.draft.parents[at], before.parts[at], start)
   }
 
@@ -213,7 +213,7 @@ proof fn counting_is_thorough(
   task: Task,
   tasks: [Task],
 ) {
-  require progress.has_limits(problem),
+  require progress.has_deadlines(problem),
     progress.is_greedy(problem),
     progress.has_room_for(problem, task)
   require is_thorough(problem, progress, rest + [task]),
@@ -241,11 +241,11 @@ proof fn counting_is_thorough(
   prove every at in 1..size { progress.copy_is_linked(problem, tasks, at) }
 }
 
-// A new copy's children each start with their last limit.
+// A new copy's children each start with their last deadline.
 proof fn plans_are_thorough(problem: Problem, progress: Progress, rest: [Task], tasks: [Task]) {
   spec at = progress.draft.current
 
-  require progress.has_limits(problem), every task in rest { task.parent < at }
+  require progress.has_deadlines(problem), every task in rest { task.parent < at }
   require are_planned(problem, tasks, rest, progress.parts[at], at, progress.end_of(problem, at))
 
   claim every child in 0..problem.pattern.size() {

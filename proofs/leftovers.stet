@@ -4,7 +4,7 @@ part of settle
 
 spec fn is_finished(problem: Problem, progress: Progress, copies: Copies) -> Bool {
   are_allowed(problem.roles, problem.pattern)
-    and progress.has_limits(problem)
+    and progress.has_deadlines(problem)
     and is_thorough(problem, progress, [])
     and progress.has_become(copies)
     and is_true_match(problem, copies)
@@ -41,7 +41,7 @@ proof fn ends_are_nested(
   ends_are_nested(problem, progress, copies, outer, copies.shape.parents[inner])
 }
 
-// A copy starts no later than its limit allows.
+// A copy starts no later than its deadline allows.
 proof fn starts_in_time(
   problem: Problem,
   progress: Progress,
@@ -51,46 +51,52 @@ proof fn starts_in_time(
 ) {
   require is_finished(problem, progress, copies),
     0 < at < copies.parts.size,
-    from <= progress.limits[at]
+    from <= progress.deadlines[at]
   require every inner in at..copies.nodes.size {
     if copies.nodes[inner] is some(node) { from <= node }
   }
 
-  claim from <= copy_start(problem, copies.parts[at], progress.limits[at])
+  claim from <= copy_start(problem, copies.parts[at], progress.deadlines[at])
 
   prove progress.copy_is_linked(problem, [], at)
   prove every inner in at..copies.shape.ends[at] {
-    lies_within(problem, copies.nodes[inner], from, progress.limits[at])
+    lies_within(problem, copies.nodes[inner], from, progress.deadlines[at])
   } by {
     ends_are_nested(problem, progress, copies, at, inner)
   }
 
-  copy_has_core(problem, copies, at, from, progress.limits[at])
+  copy_has_core(problem, copies, at, from, progress.deadlines[at])
 }
 
-// The room past a copy's limit is needed for those after it, so what's free there ends by the
-// limit.
-proof fn limit_is_needed(problem: Problem, progress: Progress, copies: Copies, at: Size, to: Size) {
+// The room past a copy's deadline is needed for those after it, so what's free there ends by the
+// deadline.
+proof fn deadline_is_needed(
+  problem: Problem,
+  progress: Progress,
+  copies: Copies,
+  at: Size,
+  to: Size,
+) {
   require is_finished(problem, progress, copies), 0 < at < copies.parts.size
   require is_free_until(problem, copies, copies.shape.ends[at], copies.shape.parents[at], to)
   decreases (copies.shape.parents[at], copies.parts.size - at)
-  claim to <= progress.limits[at]
+  claim to <= progress.deadlines[at]
 
   outer = copies.shape.parents[at]
   part = copies.parts[at]
   copies.parts_are_sorted(problem.pattern, problem.roles, at)
-  last_limit_is_needed(problem, progress, copies, copies.shape.ends[at], outer, part, to)
+  last_deadline_is_needed(problem, progress, copies, copies.shape.ends[at], outer, part, to)
   prove every later in at + 1..copies.parts.size {
     if progress.is_copy_in(later, outer, part) {
-      to <= copy_start(problem, part, progress.limits[later])
+      to <= copy_start(problem, part, progress.deadlines[later])
     }
   } by {
-    limit_is_needed(problem, progress, copies, later, to)
+    deadline_is_needed(problem, progress, copies, later, to)
     starts_in_time(problem, progress, copies, later, to)
   }
 }
 
-proof fn last_limit_is_needed(
+proof fn last_deadline_is_needed(
   problem: Problem,
   progress: Progress,
   copies: Copies,
@@ -106,10 +112,10 @@ proof fn last_limit_is_needed(
     is_free_until(problem, copies, next, outer, to)
   require every inner in outer + 1..next { copies.parts[inner] < problem.pattern.ends[child] }
   decreases (outer, 0)
-  claim to <= progress.last_limit(problem, outer, child)
+  claim to <= progress.last_deadline(problem, outer, child)
 
   end = progress.end_of(problem, outer)
-  if copies.nodes[outer] is none { limit_is_needed(problem, progress, copies, outer, to) }
+  if copies.nodes[outer] is none { deadline_is_needed(problem, progress, copies, outer, to) }
   prove every inner in max(next, outer)..copies.shape.ends[outer] {
     lies_within(problem, copies.nodes[inner], to, end)
   } by {
@@ -119,8 +125,8 @@ proof fn last_limit_is_needed(
   children_have_cores(problem, copies, outer, problem.pattern.ends[child], to, end)
 }
 
-// A copy that repeats reaches past where its limit would have let it start. If it didn't, then nor
-// would the one before it, and so on, and there would have been room for one before the first.
+// A copy that repeats reaches past where its deadline would have let it start. If it didn't, then
+// nor would the one before it, and so on, and there would have been room for one before the first.
 proof fn fills_its_room(problem: Problem, progress: Progress, copies: Copies, at: Size) {
   require is_finished(problem, progress, copies),
     0 < at < copies.parts.size,
@@ -129,7 +135,7 @@ proof fn fills_its_room(problem: Problem, progress: Progress, copies: Copies, at
 
   spec outer = copies.shape.parents[at]
   spec part = copies.parts[at]
-  spec start = copy_start(problem, part, progress.limits[at])
+  spec start = copy_start(problem, part, progress.deadlines[at])
 
   claim progress.is_taken(problem, copies.shape.ends[at], outer, start)
 
@@ -137,7 +143,7 @@ proof fn fills_its_room(problem: Problem, progress: Progress, copies: Copies, at
   sooner = copy_start(problem, part, start)
   could_start_sooner(problem, progress, copies, at, start)
   prove every earlier in 1..at {
-    if progress.is_copy_in(earlier, outer, part) { progress.limits[earlier] != start }
+    if progress.is_copy_in(earlier, outer, part) { progress.deadlines[earlier] != start }
   } by {
     fills_its_room(problem, progress, copies, earlier)
   }
@@ -211,7 +217,7 @@ spec fn may_add(problem: Problem, copies: Copies, next: Size, outer: Size, child
     }
 }
 
-// Follows the chain of limits to the left, until it reaches the new copy's place.
+// Follows the chain of deadlines to the left, until it reaches the new copy's place.
 proof fn chain_has_no_room(
   problem: Problem,
   progress: Progress,
@@ -221,19 +227,19 @@ proof fn chain_has_no_room(
   child: Size,
   to: Size,
   stop: Size,
-  limit: Int,
+  deadline: Int,
 ) {
   require is_finished(problem, progress, copies), may_add(problem, copies, next, outer, child)
   require is_free_until(problem, copies, next, outer, to)
-  require to <= limit, progress.has_tried(problem, stop, outer, child, limit)
+  require to <= deadline, progress.has_tried(problem, stop, outer, child, deadline)
   decreases stop
   claim progress.is_taken(problem, next, outer, copy_start(problem, child, to))
 
-  start = copy_start(problem, child, limit)
-  run_start_rises(problem, child + 1, problem.pattern.ends[child], to, limit)
+  start = copy_start(problem, child, deadline)
+  run_start_rises(problem, child + 1, problem.pattern.ends[child], to, deadline)
   is_still_taken(problem, progress, copies, next, outer, child, start)
   prove every at in 1..stop {
-    if progress.is_copy_in(at, outer, child) and progress.limits[at] == limit {
+    if progress.is_copy_in(at, outer, child) and progress.deadlines[at] == deadline {
       progress.is_taken(problem, next, outer, copy_start(problem, child, to))
     }
   } by {
@@ -264,9 +270,9 @@ proof fn no_room_is_left(
     prove copies.parts[copies.child_toward(problem.pattern, problem.roles, outer, inner)] <= child
   }
 
-  last_limit_is_needed(problem, progress, copies, next, outer, child, to)
-  limit = progress.last_limit(problem, outer, child)
-  chain_has_no_room(problem, progress, copies, next, outer, child, to, copies.parts.size, limit)
+  last_deadline_is_needed(problem, progress, copies, next, outer, child, to)
+  deadline = progress.last_deadline(problem, outer, child)
+  chain_has_no_room(problem, progress, copies, next, outer, child, to, copies.parts.size, deadline)
 }
 
 // Returns where the nodes of the copies in first..stop have all ended, or 0 if they have none.

@@ -59,22 +59,22 @@ proof fn children_have_cores(
 
   if child == problem.pattern.ends[copies.parts[outer]] { return }
   sibling = problem.pattern.ends[child]
-  limit = rest_start(problem, child, to)
+  deadline = rest_start(problem, child, to)
   child_takes_its_turn(problem, child, to)
   children_have_cores(problem, copies, outer, sibling, from, to)
   prove every at in 1..copies.parts.size {
-    if copies.is_copy_in(at, outer, child) { from <= copy_start(problem, child, limit) }
+    if copies.is_copy_in(at, outer, child) { from <= copy_start(problem, child, deadline) }
   } by {
     copies.parts_are_sorted(problem.pattern, problem.roles, at)
     prove every inner in at..copies.shape.ends[at] {
-      lies_within(problem, copies.nodes[inner], from, limit)
+      lies_within(problem, copies.nodes[inner], from, deadline)
     } by {
       if copies.nodes[inner] is some(node) {
         children_have_cores(problem, copies, outer, sibling, problem.document.ends[node], to)
       }
     }
 
-    copy_has_core(problem, copies, at, from, limit)
+    copy_has_core(problem, copies, at, from, deadline)
   }
 }
 

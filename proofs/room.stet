@@ -119,8 +119,12 @@ proof fn run_splits(problem: Problem, part: Int, cut: Int, stop: Int, to: Int) {
 spec fn child_start(problem: Problem, child: Int, to: Int) -> Int {
   require 0 < child < problem.pattern.size(), -1 <= to
 
-  limit = rest_start(problem, child, to)
-  if problem.roles[child].mark.is_required { copy_start(problem, child, limit) } else { limit }
+  deadline = rest_start(problem, child, to)
+  if problem.roles[child].mark.is_required {
+    copy_start(problem, child, deadline)
+  } else {
+    deadline
+  }
 }
 
 proof fn child_takes_its_turn(problem: Problem, child: Int, to: Int) {

@@ -56,7 +56,7 @@ spec fn Progress.keeps_shape(self, problem: Problem) -> Bool {
 spec fn Task.start(self, problem: Problem) -> Int {
   is_needed =
     @part < problem.pattern.size() and (@step == :place or problem.roles[@part].mark.is_required)
-  if is_needed { copy_start(problem, @part, @limit) } else { @limit }
+  if is_needed { copy_start(problem, @part, @deadline) } else { @deadline }
 }
 
 // Each task's room is still free, inside the open nodes around it, and past the other open ones.
@@ -75,11 +75,11 @@ spec fn Progress.has_room_for(self, problem: Problem, task: Task) -> Bool {
   @draft.is_open(task.parent)
     and problem.pattern.is_child(task.part, @parts[task.parent])
     and @from <= task.start(problem)
-    and task.limit <= problem.document.size()
+    and task.deadline <= problem.document.size()
     and (every at in 0..@nodes.size {
       if @draft.ends[at] == 0 and @nodes[at] is some(node) {
         if at <= task.parent {
-          task.limit <= problem.document.ends[node]
+          task.deadline <= problem.document.ends[node]
         } else {
           problem.document.ends[node] <= task.start(problem)
         }
@@ -104,7 +104,7 @@ spec fn are_stacked(problem: Problem, tasks: [Task]) -> Bool {
 }
 
 spec fn Task.is_before(self, problem: Problem, later: Task) -> Bool {
-  @limit <= later.start(problem)
+  @deadline <= later.start(problem)
     and later.parent <= @parent
     and if later.parent == @parent { later.may_follow(problem, @part) }
 }
@@ -144,7 +144,7 @@ spec fn Progress.has_closed(self, problem: Problem, before: Progress) -> Bool {
   closed = before.draft.current
   @parts == before.parts
     and @nodes == before.nodes
-    and @limits == before.limits
+    and @deadlines == before.deadlines
     and @draft.parents == before.draft.parents
     and @draft.ends == before.draft.ends.with_item_at(closed, before.draft.size())
     and @draft.current == before.draft.parents[closed]
@@ -163,14 +163,14 @@ spec fn Progress.has_opened(
 
   at = before.draft.size()
   @parts == before.parts + [task.part]
-    and @limits == before.limits + [task.limit]
+    and @deadlines == before.deadlines + [task.deadline]
     and @nodes.size == at + 1
     and @nodes == before.nodes + [@nodes[at]]
     and @draft.parents == before.draft.parents + [task.parent]
     and @draft.ends == before.draft.ends + [0]
     and @draft.current == at
     and before.draft.current == task.parent
-    and @from <= end <= task.limit
+    and @from <= end <= task.deadline
     and @from <= children_start(problem, task.part, end)
     and (@nodes[at] is none) == problem.roles[task.part].is_group
     and if @nodes[at] is some(node) {
@@ -180,7 +180,7 @@ spec fn Progress.has_opened(
         and @from == node + 1
         and end == problem.document.ends[node]
     } else {
-      @from == before.from and end == task.limit
+      @from == before.from and end == task.deadline
     }
 }
 
@@ -198,7 +198,7 @@ spec fn are_planned(
       tasks[i].step == :count
         and tasks[i].parent == parent
         and problem.pattern.is_child(tasks[i].part, part)
-        and tasks[i].limit == rest_start(problem, tasks[i].part, end)
+        and tasks[i].deadline == rest_start(problem, tasks[i].part, end)
         and every j in i + 1..tasks.size { tasks[j].part < tasks[i].part }
     })
     and every child in 0..problem.pattern.size() {
@@ -224,7 +224,7 @@ spec fn plans_are_for(
         and tasks[i].parent == parent
         and tasks[i].part == children[rest.size + children.size - 1 - i]
         and 0 < tasks[i].part < problem.pattern.size()
-        and tasks[i].limit == rest_start(problem, tasks[i].part, end)
+        and tasks[i].deadline == rest_start(problem, tasks[i].part, end)
     }
 }
 
@@ -248,42 +248,42 @@ spec fn are_counted(problem: Problem, tasks: [Task], rest: [Task], task: Task, f
   require task.part < problem.pattern.size()
 
   rest.is_prefix_of(tasks)
-    and tasks.size <= rest.size + task.limit
+    and tasks.size <= rest.size + task.deadline
     and (problem.roles[task.part].mark.repeats or tasks.size <= rest.size + 1)
     and every i in rest.size..tasks.size {
       tasks[i].step == :place
         and tasks[i].parent == task.parent
         and tasks[i].part == task.part
-        and tasks[i].limit
-          == (if i == rest.size { task.limit } else { tasks[i - 1].start(problem) })
+        and tasks[i].deadline
+          == (if i == rest.size { task.deadline } else { tasks[i - 1].start(problem) })
         and from <= tasks[i].start(problem)
-        and tasks[i].limit <= task.limit
-        and every j in i + 1..tasks.size { tasks[j].limit <= tasks[i].start(problem) }
+        and tasks[i].deadline <= task.deadline
+        and every j in i + 1..tasks.size { tasks[j].deadline <= tasks[i].start(problem) }
     }
 }
 
-// Whether a further copy is allowed, and would have to end by `limit`.
+// Whether a further copy is allowed, and would have to end by `deadline`.
 spec fn leave_room_until(
   problem: Problem,
   tasks: [Task],
   rest: [Task],
   task: Task,
-  limit: Int,
+  deadline: Int,
 ) -> Bool {
   require task.part < problem.pattern.size()
 
-  if tasks.size <= rest.size { return limit == task.limit }
+  if tasks.size <= rest.size { return deadline == task.deadline }
   problem.roles[task.part].mark.repeats
-    and limit == tasks[tasks.size - 1].start(problem)
-    and tasks.size + limit <= rest.size + task.limit
-    and every i in rest.size..tasks.size { limit <= tasks[i].start(problem) }
+    and deadline == tasks[tasks.size - 1].start(problem)
+    and tasks.size + deadline <= rest.size + task.deadline
+    and every i in rest.size..tasks.size { deadline <= tasks[i].start(problem) }
 }
 
 // Whether a further copy is either not allowed or has no room.
 spec fn are_enough(problem: Problem, tasks: [Task], rest: [Task], task: Task, from: Int) -> Bool {
   require task.part < problem.pattern.size()
 
-  if tasks.size <= rest.size { return copy_start(problem, task.part, task.limit) < from }
+  if tasks.size <= rest.size { return copy_start(problem, task.part, task.deadline) < from }
   not problem.roles[task.part].mark.repeats
     or copy_start(problem, task.part, tasks[tasks.size - 1].start(problem)) < from
 }
@@ -294,15 +294,15 @@ proof fn first_spot_has_room(
   spots: BitSet,
   part: Int,
   from: Size,
-  limit: Size,
+  deadline: Size,
   next: Size?,
 ) {
   require 0 <= part < problem.pattern.size(), not problem.roles[part].is_group
   require every other: Int { spots.has(other) == problem.is_spot(part, other) }
-  require is_first(spots, from, next), from <= copy_start(problem, part, limit)
+  require is_first(spots, from, next), from <= copy_start(problem, part, deadline)
   claim next is some(node)
     and problem.is_spot(part, node)
-    and problem.document.ends[node] <= limit
+    and problem.document.ends[node] <= deadline
     and node < children_start(problem, part, problem.document.ends[node])
 
   if next is some(node) {

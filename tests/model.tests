@@ -7,12 +7,12 @@ import ./outline { Line, all_outlines, end_of, outline, tree_of }
 
 fn is_above(lines: [Line], upper: Int, lower: Int) -> Bool { upper < lower < end_of(lines, upper) }
 
-// Returns every ascending list of `count` numbers below `limit`.
-fn choices(count: Int, limit: Int) -> List<List<Int>> {
+// Returns every ascending list of `count` numbers below `bound`.
+fn choices(count: Int, bound: Int) -> List<List<Int>> {
   if count == 0 { return [[]] }
 
   var all = List<List<Int>>()
-  for last in 0..limit {
+  for last in 0..bound {
     for start in choices(count - 1, last) { all.push(start + [last]) }
   }
 

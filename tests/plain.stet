@@ -78,16 +78,16 @@ fn Search.places(self, part: Int, node: Int) -> List<List<Int>> {
 // finishes first of those to the left.
 fn Search.choose(self, part: Int, node: Int, edit nodes: [Int]) {
   nodes[part] = node
-  var limit = @ends[node]
+  var deadline = @ends[node]
   for i, options in reverse @places(part, node) {
     // A node finishes after its descendants and the nodes to its left, and this counts them.
     best = options
-        .filter(lower => @ends[lower] <= limit)
+        .filter(lower => @ends[lower] <= deadline)
         .min_by(lower => @ends[lower] - 1 - @depths[lower])
       else panic("each place leaves room")
 
     // allow(may-not-terminate): each call goes one level down the pattern.
     @choose(@children[part][i], best, edit nodes)
-    limit = best
+    deadline = best
   }
 }

@@ -2,10 +2,6 @@
 
 part of treesketch
 
-// One place where a pattern was found. `nodes[part]` is the document's node for that part of the
-// pattern, and `branch()` is the first of those, which the pattern's root matched.
-pub type Match = search.Match
-
 // Returns a match for each of the smallest branches that contain the pattern, in document order. A
 // branch contains the pattern if deleting some of its nodes could leave the pattern, where a
 // deleted node's children take its place. Of the matches that fit in a branch, the one that

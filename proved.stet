@@ -7,12 +7,12 @@ must only panic explicitly
 
 part proofs/deleting, proofs/limits
 
-import ./copies { Copies }
 import ./search { ascend }
 import ./shape { Shape }
 import ./treesketch {
   BadPattern, Match, Occurrence, Pattern, Tree, find, find_copies, is_match, is_written_match,
 }
+import ./written_out { Copies }
 
 // The claims of `find` are proved for the tests that it's given. This one looks its answers up in a
 // table, so it stands for every test that depends only on the two values.

@@ -12,10 +12,10 @@
 part proofs/counting, proofs/leftovers, proofs/rivals, proofs/room, proofs/settle
 
 import bitset { BitSet }
-import ./copies { Copies, follows_pattern, has_copy, have_nodes, may_follow }
 import ./marks { are_allowed }
 import ./search { Problem, is_first }
 import ./shape { Draft, Shape }
+import ./written_out { Copies, follows_pattern, has_copy, have_nodes, may_follow }
 
 // Returns the copies in each of the smallest branches that contain the pattern's core, up to the
 // limit.

@@ -1,6 +1,6 @@
 // What follows from writing a pattern out. Nothing here is compiled.
 
-part of copies
+part of written_out
 
 // Returns the child of `outer` that is `inner` or has it inside.
 pub spec fn Copies.child_toward(

@@ -1,6 +1,6 @@
 // A pattern written out with the copies that it has in one branch.
 
-part proofs/copies
+part proofs/written_out
 
 import ./marks { Role }
 import ./shape { Shape }

@@ -1,7 +1,7 @@
 // A program that uses the package. It reads a shop's offers from two versions of its page, which
 // wrap them in quite different markup, with one pattern.
 import html
-import treesketch { Builder, Tree, find }
+import treesketch { Builder, Tree, Unbalanced, find }
 import unicode
 
 type Node = element(Text) | text(Text)
@@ -45,61 +45,83 @@ fn is_a(part: Part, node: Node) -> Bool {
   }
 }
 
+// A page is read in four steps, and each hands its events to the next as they come. Every `close`
+// ends the innermost element that's open.
+type Event = open(html.Tag) | close | text(Text)
+
 data UnexpectedEndTag { name: Text }
+
+// Step 1 pairs the tags. It fails if an end tag doesn't name the innermost open element, since a
+// guess could put a price in the wrong section. HTML lets some end tags be left out, so a page in
+// the wild may need a real parser.
+fn paired_events<E>(source: Str, emit: fn(take Event) fails E) {
+  var open_names = List<Text>()
+  for token in html.tokenizer(source) {
+    match take token {
+      :start(tag) => {
+        is_leaf = tag.is_self_closing or html.is_void(tag.name)
+        if not is_leaf { open_names.push(tag.name) }
+        emit(:open(tag))
+        if is_leaf { emit(:close) }
+      }
+      :end(name) => {
+        if open_names.pop() != name { fail UnexpectedEndTag { name } }
+        emit(:close)
+      }
+      :text(text) => emit(:text(text))
+      :comment(_) => {}
+    }
+  }
+}
+
+// Step 2 skips what isn't shown. It returns how many of the skipped elements were never closed.
+fn shown_events<E>(source: Str, emit: fn(take Event) fails E) -> Size {
+  var unshown: Size = 0
+  paired_events(source, event => match event {
+    :open(tag) if unshown > 0 or is_unshown(tag) => unshown += 1
+    :close if unshown > 0 => unshown -= 1
+    else => if unshown == 0 { emit(event) }
+  })
+
+  unshown
+}
 
 // Whether the page never shows this element or anything in it. Styling isn't looked at.
 fn is_unshown(tag: html.Tag) -> Bool {
   tag.name is "script" | "style" | "template" | "title" or tag.get("hidden") is not none
 }
 
-// Returns what the page shows, as if the rest had never been written.
-//
-// This fails unless the tags pair up, since a guess could put a price in the wrong section. HTML
-// lets some end tags be left out, so a page in the wild may need a real parser.
-fn read_page(source: Str) -> Tree<Node> {
-  var page = Builder(Node.element("page")), open_names = List<Text>()
-
-  // This many of the innermost open elements aren't shown, and have no node.
-  var unshown: Size = 0
-
-  // The text between two shown tags can come in several tokens, and they make one node.
+// Step 3 joins the text between two shown tags, which can come in several pieces. It passes on step
+// 2's count.
+fn joined_events<E>(source: Str, emit: fn(take Event) fails E) -> Size {
   var run = ""
-  for token in html.tokens(source) {
-    match token {
-      :start(tag) => {
-        is_leaf = tag.is_self_closing or html.is_void(tag.name)
-        if not is_leaf { open_names.push(tag.name) }
-        if unshown > 0 or is_unshown(tag) {
-          if not is_leaf { unshown += 1 }
-        } else {
-          end_run(edit page, edit run)
-          page.open(:element(tag.name))
-          if is_leaf { page.close() }
-        }
-      }
-      :end(name) => {
-        if open_names.pop() != name { fail UnexpectedEndTag { name } }
-        if unshown > 0 {
-          unshown -= 1
-        } else {
-          end_run(edit page, edit run)
-          page.close()
-        }
-      }
-      :text(text) => if unshown == 0 { run.add(text) }
-      :comment(_) => {}
+  unclosed = shown_events(source, event => {
+    if event is :text(text) {
+      run.add(text)
+    } else {
+      if not run.is_empty() { emit(:text(replace(edit run, ""))) }
+      emit(event)
     }
-  }
+  })
 
-  end_run(edit page, edit run)
-
-  // An element that's never closed could hide every offer after it, so have `finish` refuse it.
-  for name in open_names.last_items(unshown) { page.open(:element(name)) }
-  page.finish()
+  if not run.is_empty() { emit(:text(run)) }
+  unclosed
 }
 
-fn end_run(edit page: Builder<Node>, edit run: Text) {
-  if not run.is_empty() { page.leaf(:text(replace(edit run, ""))) }
+// Step 4 builds a tree of what the page shows, as if the rest had never been written. It fails if
+// the page is cut off inside an element.
+fn read_page(source: Str) -> Tree<Node> {
+  var page = Builder(Node.element("page")), newest: Size = 0
+  unclosed = joined_events(source, event => match take event {
+    :open(tag) => newest = page.open(:element(tag.name))
+    :close => page.close()
+    :text(text) => newest = page.leaf(:text(text))
+  })
+
+  // An unshown element that's never closed could hide every offer after it. The failure names the
+  // innermost one, by the number that it would have had.
+  if unclosed > 0 { fail Unbalanced.left_open(newest + unclosed) }
+  page.finish()
 }
 
 // Returns all of the text in a branch, whatever is wrapped around parts of it. Each run of white

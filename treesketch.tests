@@ -1,7 +1,10 @@
 import ./tests/notation { sketch, tree }
 
 test "parts and groups are numbered as they're written" {
-  pattern = sketch("s([h p*]+ d(k)?)")
+  record = group(:repeated, [one('h'), any_number('p')])
+  pattern =
+    one('s', [record, optional('d', [one('k')]), repeated('r', [any_number('c', [one('x')])])])
+  expect pattern == sketch("s([h p*]+ d(k)? r(c(x)*)+)")
   expect List.filled_by(pattern.size(), part => pattern.value(part)) == [
     :part(:one, 's'),
     :group(:repeated),
@@ -9,8 +12,11 @@ test "parts and groups are numbered as they're written" {
     :part(:any_number, 'p'),
     :part(:optional, 'd'),
     :part(:one, 'k'),
+    :part(:repeated, 'r'),
+    :part(:any_number, 'c'),
+    :part(:one, 'x'),
   ]
-  expect pattern.children(0) == [1, 4] and pattern.children(1) == [2, 3]
+  expect pattern.children(0) == [1, 4, 6] and pattern.children(1) == [2, 3]
 }
 
 test "a root that's marked or is a group is refused" {

@@ -2,7 +2,8 @@
 // overflow its stack or take quadratic time. It checks every node of every match, and how long the
 // search took.
 import random
-import treesketch { Builder, Tree, find }
+import treesketch { Tree, find }
+import ../tests/notation { nested, tree, wide }
 import ../tests/plain
 import ../tests/samples { numbered_tree, random_depths }
 
@@ -38,9 +39,9 @@ fn check<T>(
   if took > 1s * pattern.size() { fail TooSlow { case } }
 }
 
-// In a pattern, * matches any node.
+// In a pattern, a . matches any node.
 fn search(case: Str, pattern: Tree<Char>, document: Tree<Char>, expected: [List<Int>]) {
-  check(case, pattern, document, (part, node) => part == '*' or part == node, expected)
+  check(case, pattern, document, (part, node) => part == '.' or part == node, expected)
 }
 
 // No two branches of this document are alike, and the plain search says what's in them. A part
@@ -63,43 +64,28 @@ fn search_irregular(case: Str, pattern: [Int], rarity: Int) {
 
 fn numbers(from: Size, to: Size) -> List<Int> { List.filled_by(to - from, i => from + i) }
 
-// One line of descent, with the given leaves at its foot.
-fn chain(label: Char, length: Size, leaves: Str) -> Tree<Char> {
-  var builder = Builder(label)
-  for _ in 1..length { builder.open(label) }
-  for leaf in leaves.chars { builder.leaf(leaf) }
-  while builder.current() != 0 { builder.close() }
-  builder.finish()
-}
-
-// Sections of ten nodes each: s(x(h) x(x(p) x p x) x).
-fn catalog() -> Tree<Char> {
-  prices = Tree('x', [Tree('x', [Tree('p')]), Tree('x'), Tree('p'), Tree('x')])
-  section = Tree('s', [Tree('x', [Tree('h')]), prices, Tree('x')])
-  Tree('x', List.filled(size / 10, section))
-}
-
 fn main() {
-  offer = Tree('s', [Tree('h'), Tree('p'), Tree('p')])
+  offer = tree("s(h p p)")
+  catalog = tree("x({"s(x(h) x(x(p) x p x) x)".repeat(size / 10)})")
   offers: List<List<Int>> =
     List.filled_by(size / 10, i => [10 * i + 1, 10 * i + 3, 10 * i + 6, 10 * i + 8])
-  search("a catalog", offer, catalog(), offers)
+  search("a catalog", offer, catalog, offers)
   search_irregular("irregular, with many matches", [0, 1, 2, 1, 1], 2)
   search_irregular("irregular, with few matches", [0, 1, 2, 2, 1, 2, 3], 12)
 
   // Every node of the chain could be the section, and all are far from the heading.
-  search("deep", offer, chain('s', size, "hpp"), [numbers(size - 1, size + 3)])
-  search("deep, with no match", offer, chain('s', size, "php"), [])
-  search("wide, with no match", offer, chain('x', 1, "s".repeat(size) + "hpp"), [])
+  search("deep", offer, tree(nested("s(", "hpp", ")", size)), [numbers(size - 1, size + 3)])
+  search("deep, with no match", offer, tree(nested("s(", "php", ")", size)), [])
+  search("wide, with no match", offer, tree("x({"s".repeat(size)} h p p)"), [])
 
   // A part that fits nowhere has a set of spots that's empty, but as long as the document.
-  search("deep, with no heading", offer, chain('s', size, "pp"), [])
+  search("deep, with no heading", offer, tree(nested("s(", "pp", ")", size)), [])
 
-  wide = chain('x', 1, "x".repeat(size))
-  search("a wide pattern of wildcards", chain('*', 1, "*".repeat(99)), wide, [numbers(0, 100)])
+  search("a wide pattern of wildcards", wide('.', 99), wide('x', size), [numbers(0, 100)])
 
-  deep = chain('x', size, "")
-  search("a deep pattern of wildcards", chain('*', 100, ""), deep, [numbers(size - 100, size)])
+  deep = tree(nested("x(", "", ")", size))
+  wildcards = tree(nested(".(", "", ")", 100))
+  search("a deep pattern of wildcards", wildcards, deep, [numbers(size - 100, size)])
 
   by_ids = Tree.of(1, id => if id < size { [id + 1] } else { [] })
   check("a chain of ids", Tree(1, [Tree(size)]), by_ids, (part, node) => part == node, [

@@ -1,10 +1,8 @@
 // Collects copies from documents of millions of nodes, including the shapes that would make a
 // careless search overflow its stack or take quadratic time. It checks the number of copies of each
 // part, each copy's node, and how long it took to find and read them.
-import treesketch {
-  Builder, Occurrence, Pattern, Piece, Tree, any_number, find_copies, group, one, optional,
-  repeated,
-}
+import treesketch { Occurrence, find_copies }
+import ../tests/notation { nested, sketch, tree }
 
 const records = 500_000
 
@@ -21,7 +19,9 @@ fn only(node: Size) -> Expected { Expected { count: 1, first: node } }
 const absent = Expected { count: 0 }
 const each_record = Expected { count: records }
 
-fn check(case: Str, pattern: Pattern<Char>, document: Tree<Char>, expected: [Expected]) {
+fn check(case: Str, pattern_text: Str, document_text: Str, expected: [Expected]) {
+  pattern = sketch(pattern_text)
+  document = tree(document_text)
   var calls = 0
   start = Clock.monotonic()
   var copies = List.filled(pattern.size(), List<Occurrence>())
@@ -55,24 +55,10 @@ fn report(case: Str, took: Duration) {
   if took > 10s { fail TooSlow { case } }
 }
 
-fn section(leaves: Str) -> Tree<Char> {
-  var builder = Builder('s')
-  for leaf in leaves.chars { builder.leaf(leaf) }
-  builder.finish()
-}
-
-// Each value is inside the one before it.
-fn nested<T: Copy>(values: [T]) -> Tree<T> {
-  var builder = Builder(values[0])
-  for value in values[1..] { builder.open(value) }
-  while builder.current() != 0 { builder.close() }
-  builder.finish()
-}
-
 fn flat_page() {
   case = "a flat page"
-  pattern = one('s', [group(:repeated, [one('h'), any_number('p')])])
-  page = section("hpp".repeat(records))
+  pattern = sketch("s([h p*]+)")
+  page = tree("s({"hpp".repeat(records)})")
   start = Clock.monotonic()
   [root] = find_copies(pattern, page, (part, node) => part == node)
     else fail WrongAnswer { case, part: 0 }
@@ -91,9 +77,9 @@ fn flat_page() {
 // Reading one child mustn't walk through the copies of the others.
 fn footer_of_each_price() {
   case = "a footer that's read for each price"
-  page = section("p".repeat(records) + "f")
+  page = tree("s({"p".repeat(records)} f)")
   start = Clock.monotonic()
-  roots = find_copies(one('s', [repeated('p'), one('f')]), page, (part, node) => part == node)
+  roots = find_copies(sketch("s(p+ f)"), page, (part, node) => part == node)
   if roots[0].copies(1).count(_ => roots[0].copies(2)[0].node() == records + 1) != records {
     fail WrongAnswer { case, part: 2 }
   }
@@ -106,46 +92,47 @@ fn main() {
   footer_of_each_price()
 
   // Each record looks for a part whose only spots are far away, at both ends of the page.
-  check(
-    "a rare optional part",
-    one('s', [one('a'), group(:repeated, [one('h'), optional('k')]), one('z')]),
-    section("ka" + "hxxxxxxx".repeat(records) + "zk"),
-    [only(0), only(2), each_record, spaced(3, 8), absent, only(8 * records + 3)],
-  )
+  check("a rare optional part", "s(a [h k?]+ z)", "s(k a {"hxxxxxxx".repeat(records)} z k)", [
+    only(0),
+    only(2),
+    each_record,
+    spaced(3, 8),
+    absent,
+    only(8 * records + 3),
+  ])
 
-  check(
-    "a group that's never whole",
-    one('s', [group(:repeated, [one('h'), group(:any_number, [one('k'), one('p')])])]),
-    section("hppp".repeat(records)),
-    [only(0), each_record, spaced(1, 4), absent, absent, absent],
-  )
+  check("a group that's never whole", "s([h [k p]*]+)", "s({"hppp".repeat(records)})", [
+    only(0),
+    each_record,
+    spaced(1, 4),
+    absent,
+    absent,
+    absent,
+  ])
 
-  check(
-    "many branches",
-    one('s', [one('h'), optional('k'), repeated('p')]),
-    Tree('x', List.filled(records, section("hxp"))),
-    [spaced(1, 4), spaced(2, 4), absent, spaced(4, 4)],
-  )
+  check("many branches", "s(h k? p+)", "x({"s(h x p)".repeat(records)})", [
+    spaced(1, 4),
+    spaced(2, 4),
+    absent,
+    spaced(4, 4),
+  ])
 
-  check(
-    "a deep document",
-    one('s', [any_number('p')]),
-    nested(("s" + "p".repeat(4 * records)).char_list()),
-    [only(0), only(4 * records)],
-  )
+  check("a deep document", "s(p*)", "s({nested("p(", "", ")", 4 * records)})", [
+    only(0),
+    only(4 * records),
+  ])
 
-  root: List<Piece<Char>> = [:part(:one, 's')]
   check(
     "deeply nested parts",
-    nested(root + List.filled<Piece<Char>>(5000, :part(:repeated, 's'))),
-    nested(List.filled(5001, 's')),
+    "s({nested("s(", "", ")+", 5000)})",
+    nested("s(", "", ")", 5001),
     List.filled_by(5001, only),
   )
 
   check(
     "deeply nested groups",
-    nested(root + List.filled<Piece<Char>>(records, :group(:repeated)) + [:part(:one, 'p')]),
-    section("ppp"),
+    "s({nested("[", "p", "]+", records)})",
+    "s(p p p)",
     [only(0)]
       + List.filled(records, Expected { count: 3 })
       + [Expected { count: 3, first: 1, step: 1 }],

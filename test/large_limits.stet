@@ -1,6 +1,7 @@
 // Gives both searches a limit on documents of millions of nodes. It checks every node of each
 // result, how far and how often the test was asked, and how long the search took.
-import treesketch { Builder, Tree, any_number, find, find_copies, group, one, optional, repeated }
+import treesketch { Tree, find, find_copies, one, repeated }
+import ../tests/notation { nested, sketch, tree }
 
 const records = 500_000
 
@@ -9,29 +10,13 @@ data AskedTooFar { case: Text, node: Int }
 data AskedTwice { case: Text, node: Int }
 data TooSlow { case: Text }
 
-data Element { label: Char, number: Size }
-
-// Reads a page such as "s(hp)s(h)", and puts it in a b.
-fn page_of(text: Str) -> Tree<Element> {
-  var builder = Builder(Element { label: 'b', number: 0 }), number: Size = 1
-  labels = text.char_list()
-  for at, label in labels {
-    if label == ')' { builder.close() }
-    if label is '(' | ')' { continue }
-    builder.open(Element { label, number })
-    if labels.get(at + 1) != '(' { builder.close() }
-    number += 1
-  }
-
-  builder.finish()
-}
-
-// Searches for s(h p) by `find`, or for s(h p+) by `find_copies`. A part's value is its number.
+// Searches for s(h p) by `find`, or for s(h p+) by `find_copies`. Each part's and node's value is
+// its number.
 fn search<E>(
-  page: Tree<Element>,
+  page: Tree<Size>,
   is_marked: Bool,
   limit: Size,
-  matches: fn(Int, Element) -> Bool fails E,
+  matches: fn(Int, Size) -> Bool fails E,
 ) -> List<List<Size>> {
   if not is_marked {
     return find(Tree(0, [Tree(1), Tree(2)]), page, matches, limit).map(found => found.nodes)
@@ -41,17 +26,17 @@ fn search<E>(
     .map(root => ([root] + root.copies(1) + root.copies(2)).filter_map(inner => inner.node()))
 }
 
-fn check(name: Str, page: Tree<Element>, limit: Size, expected: [List<Size>]) {
+fn check(name: Str, page: Tree<Char>, limit: Size, expected: [List<Size>]) {
+  numbers = Tree<Size>.of(0, node => page.children(node))
   allowed = if expected.size == limit { 2 * page.end(expected[limit - 1][0]) } else { page.size() }
   for is_marked in [false, true] {
     case = "{name}, by {if is_marked { "find_copies" } else { "find" }}"
     var asked = List.filled(page.size(), [false; 3])
     start = Clock.monotonic()
-    found = search(page, is_marked, limit, (part, element) => {
-      node = element.number
+    found = search(numbers, is_marked, limit, (part, node) => {
       if node >= allowed { fail AskedTooFar { case, node } }
       if replace(edit asked[node][part], true) { fail AskedTwice { case, node } }
-      element.label == ['s', 'h', 'p'][part]
+      page.value(node) == ['s', 'h', 'p'][part]
     })
 
     took = Clock.monotonic() - start
@@ -67,11 +52,11 @@ fn first_offers(count: Size) -> List<List<Size>> {
 
 fn check_short_record_before_long_one() {
   case = "a short record before a long one, a thousand times"
-  pattern = one('s', [one('h'), one('p')] + List.filled(100, optional('k')))
-  page = page_of("s(hp)s(hp{"x".repeat(2_000_000)})")
+  pattern = sketch("s(h p {"k?".repeat(100)})")
+  page = tree("b(s(hp) s(hp{"x".repeat(2_000_000)}))")
   start = Clock.monotonic()
   for _ in 0..1000 {
-    [root] = find_copies(pattern, page, (part, element) => part == element.label, limit: 1)
+    [root] = find_copies(pattern, page, (part, node) => part == node, limit: 1)
       else fail WrongAnswer { case }
     inside =
       pattern.children(0).flat_map(part => root.copies(part)).filter_map(inner => inner.node())
@@ -83,10 +68,9 @@ fn check_short_record_before_long_one() {
 }
 
 // Times both searches, with parts of every kind. The best of many tries ignores a busy machine.
-fn best_time(page: Tree<Element>, limit: Size) -> Duration {
-  plain = Tree('s', [Tree('h'), Tree('p')])
-  record = group(:repeated, [one('h'), repeated('p', [any_number('k')]), optional('k')])
-  marked = one('s', [optional('k'), record])
+fn best_time(page: Tree<Char>, limit: Size) -> Duration {
+  plain = tree("s(h p)")
+  marked = sketch("s(k? [h p(k*)+ k?]+)")
 
   var times = List<Duration>()
   for _ in 0..20 {
@@ -94,8 +78,8 @@ fn best_time(page: Tree<Element>, limit: Size) -> Duration {
 
     // One search is only a few ticks of the clock.
     for _ in 0..25 {
-      count = find(plain, page, (part, element) => part == element.label, limit).size
-        + find_copies(marked, page, (part, element) => part == element.label, limit).size
+      count = find(plain, page, (part, node) => part == node, limit).size
+        + find_copies(marked, page, (part, node) => part == node, limit).size
       if count != 2 * limit { fail WrongAnswer { case: "a timed search" } }
     }
 
@@ -112,8 +96,8 @@ fn check_unasked_nodes_take_no_time(limit: Size) {
   for rest in ["_", "s(_hp)", "s(h(_)p)", "s(h_p)", "s(hp(_))", "s(hp_)", "s(hp_hp)", "s(s(hp)_)"] {
     for (opening, closing) in [("x", ""), ("hpk", ""), ("s(hp)", ""), ("p(", ")"), ("s(hp", ")")] {
       [short, long] = [100, 500_000].map(count => {
-        run = opening.repeat(count) + closing.repeat(count)
-        best_time(page_of("s({results}{rest.replace("_", run)})"), limit)
+        run = nested(opening, "", closing, count)
+        best_time(tree("b(s({results}{rest.replace("_", run)}))"), limit)
       }) else panic("there are two sizes")
 
       if long > short * 5 {
@@ -124,20 +108,20 @@ fn check_unasked_nodes_take_no_time(limit: Size) {
 }
 
 fn main() {
-  offers = page_of("s(hp)".repeat(records))
+  offers = tree("b({"s(hp)".repeat(records)})")
   check("the first ten", offers, 10, first_offers(10))
   check("the first third", offers, records / 3, first_offers(records / 3))
   check("fewer than the limit", offers, records + 1, first_offers(records))
 
-  late = page_of("s(h)".repeat(records) + "s(hp)")
+  late = tree("b({"s(h)".repeat(records)} s(hp))")
   check("a late result", late, 1, [[1_000_001, 1_000_002, 1_000_003]])
 
   // Each section looks like a result, until the one inside it has been read.
-  nested = page_of("s(hp".repeat(records) + ")".repeat(records))
-  check("ever smaller branches", nested, 1, [[3 * records - 2, 3 * records - 1, 3 * records]])
+  deep = tree("b({nested("s(hp", "", ")", records)})")
+  check("ever smaller branches", deep, 1, [[3 * records - 2, 3 * records - 1, 3 * records]])
 
   // The outer section passes the root's test, and doesn't end until the page does.
-  wrapped = page_of("s({"s(hp)".repeat(records)})")
+  wrapped = tree("b(s({"s(hp)".repeat(records)}))")
   check("a wrapped page", wrapped, 1, [[2, 3, 4]])
 
   check_short_record_before_long_one()

@@ -1,5 +1,4 @@
 import treesketch { Builder, Tree }
-import ./notation { tree }
 import ./outline { outline, tree_of }
 
 test "a builder numbers its nodes as the tree does" {
@@ -8,14 +7,14 @@ test "a builder numbers its nodes as the tree does" {
   expect builder.leaf('c') == 2 and builder.current() == 1
   builder.close()
   expect builder.leaf('d') == 3 and builder.current() == 0
-  expect builder.finish() == tree("a(b(c) d)")
+  expect builder.finish() == Tree('a', [Tree('b', [Tree('c')]), Tree('d')])
 }
 
 test "the root can't be closed, and trying to changes nothing" {
   var builder = Builder('a')
   expect builder.close() fails :nothing_to_close
   builder.leaf('b')
-  expect builder.finish() == tree("a(b)")
+  expect builder.finish() == Tree('a', [Tree('b')])
 }
 
 test "a tree that was cut off is refused" {

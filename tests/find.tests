@@ -1,9 +1,9 @@
 import treesketch { Tree, find }
 import ./notation { tree }
 
-// In a pattern, * matches any node.
+// In a pattern, a . matches any node.
 fn found(pattern: Str, document: Str) -> List<List<Size>> {
-  find(tree(pattern), tree(document), (part, node) => part == '*' or part == node)
+  find(tree(pattern), tree(document), (part, node) => part == '.' or part == node)
     .map(each_match => each_match.nodes)
 }
 
@@ -27,7 +27,7 @@ test "ancestry is neither lost nor added" {
 test "no node stands for two parts" {
   expect found("s(p p)", "s(p)").is_empty()
   expect found("a(a)", "a").is_empty()
-  expect found("*(* *)", "a(b(c))").is_empty()
+  expect found(".(. .)", "a(b(c))").is_empty()
 }
 
 test "only the smallest branches are returned" {
@@ -72,8 +72,8 @@ test "the test is called once for each pair" {
 data Unreadable { node: Char }
 
 test "a test's failure is passed on" {
-  expect find(tree("a"), tree("a(? a)"), (part, node) => {
-    if node == '?' { fail Unreadable { node } }
+  expect find(tree("a"), tree("a(x a)"), (part, node) => {
+    if node == 'x' { fail Unreadable { node } }
     part == node
-  }) fails Unreadable { node: '?' }
+  }) fails Unreadable { node: 'x' }
 }

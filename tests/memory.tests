@@ -2,18 +2,15 @@
 // bytes for each part, besides its results. This counts all that it asks for, even if that's freed.
 import sim
 import treesketch { Tree, find, find_copies, one }
-import ./notation { sketch, tree }
-import ./samples { numbered_tree }
-
-fn wide(size: Size) -> Tree<Int> { numbered_tree(List.filled_by(size, node => min(node, 1))) }
+import ./notation { sketch, tree, wide }
 
 test "a search takes two bits of memory for each pair" {
   parts = each(2, 20)
 
   // A list that doubles as it grows wastes the most just past a power of two.
   nodes = each(100, 4096, 4097, 50_000, 65_537)
-  pattern = wide(parts)
-  document = wide(nodes)
+  pattern = wide('x', parts - 1)
+  document = wide('x', nodes - 1)
 
   // Every pair passes, and every leaf is a spot for each leaf of the pattern, so no set is sparse.
   var count = 0
@@ -23,7 +20,7 @@ test "a search takes two bits of memory for each pair" {
 }
 
 fn bytes_for_ten_results(nodes: Size) -> Int {
-  document = wide(nodes)
+  document = wide('x', nodes - 1)
   var count = 0
   bytes = sim.bytes_allocated(() => {
     count += find(Tree(0), document, (_, _) => true, limit: 10).size
@@ -40,7 +37,7 @@ test "a search that stops at its limit takes no memory for the rest of the docum
 
 // The page has two short records and then `rest`, with that many leaves in place of its _.
 fn bytes_for_two_records(rest: Str, leaves: Size) -> Int {
-  page = tree("b(s(h p) s(h p) {rest.replace("_", List.filled(leaves, "p").join(" "))})")
+  page = tree("b(s(h p) s(h p) {rest.replace("_", "p".repeat(leaves))})")
   plain = tree("s(h p)")
   marked = sketch("s([h p+]+)")
   var count = 0

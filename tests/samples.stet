@@ -1,4 +1,4 @@
-// Random trees of any size, for the tests and the scripts.
+// Trees of any size that are given by their depths, for the tests and the scripts.
 import random { Rng }
 import treesketch { Builder, Tree }
 
@@ -16,11 +16,13 @@ pub fn random_depths(edit rng: Rng, size: Size, nesting: F64) -> List<Int> {
 }
 
 // Returns a tree with these depths, in which each node's value is its number.
-pub fn numbered_tree(depths: [Int]) -> Tree<Int> {
-  var builder = Builder(0)
+pub fn numbered_tree(depths: [Int]) -> Tree<Int> { tree_by_depths(depths, node => node) }
+
+pub fn tree_by_depths<T>(depths: [Int], value_of: fn(Int) -> T) -> Tree<T> {
+  var builder = Builder(value_of(0))
   for node in 1..depths.size {
     for _ in depths[node]..=depths[node - 1] { builder.close() }
-    builder.open(node)
+    builder.open(value_of(node))
   }
 
   while builder.current() != 0 { builder.close() }

@@ -1,6 +1,50 @@
 import random { Rng }
 import system { FakeLog, FakeStdout }
 
+fn offers(source: Str) -> Text {
+  var stdout = FakeStdout.new()
+  with Console = edit stdout { print_offers(source) }
+  stdout.out.utf8_lossy().trim()
+}
+
+const kettle_offer = "Kettle: was $30, now $24"
+
+fn kettle(
+  name: Str = "Kettle",
+  after_name: Str = "",
+  was: Str = "<s>$30</s>",
+  now: Str = "<b>$24</b>",
+) -> Text {
+  "<section><h2>{name}</h2>{after_name}{was}{now}</section>"
+}
+
+fn pick(edit rng: Rng, choices: [Str]) -> Text { choices[rng.below(choices.size)] }
+
+// Returns tags that pair up, and scraps of text. Scraps that are neighbors make one run of text.
+fn random_markup(edit rng: Rng, depth: Size) -> List<Text> {
+  var pieces = List<Text>()
+  for _ in 0..rng.below(6) {
+    if depth == 0 or rng.chance(0.5) {
+      pieces.push(pick(edit rng, ["$", "$5", "$30", "24", ".99", ",", "Mug", " ", " ", "<br>"]))
+    } else if rng.chance(0.2) {
+      pieces.append(random_section(edit rng, depth - 1))
+    } else {
+      name = pick(edit rng, ["b", "div", "sup"])
+      pieces.append(["<{name}>"] + random_markup(edit rng, depth - 1) + ["</{name}>"])
+    }
+  }
+
+  pieces
+}
+
+fn random_section(edit rng: Rng, depth: Size = 2) -> List<Text> {
+  var pieces: List<Text> = ["<section>", "<h2>"]
+  pieces.append(random_markup(edit rng, min(depth, 1)) + ["</h2>"])
+  pieces + random_markup(edit rng, depth) + ["</section>"]
+}
+
+// Which sections are offers.
+
 test "one pattern finds the offers on both pages" {
   var stdout = FakeStdout.new()
   code = with Console = edit stdout, Log = FakeLog.new() { main() }
@@ -15,23 +59,25 @@ test "one pattern finds the offers on both pages" {
   ]
 }
 
-fn offers(source: Str) -> Text {
-  var stdout = FakeStdout.new()
-  with Console = edit stdout { print_offers(source) }
-  stdout.out.utf8_lossy().trim()
-}
-
-test "a section isn't given the prices that come after it" {
-  mixer = "<section><h2>Mixer</h2><p>Sold out</section>"
-  delivery = "Delivery is <b>$5</b>, or free over <b>$50</b></div>"
-  expect offers(mixer + delivery) fails UnexpectedEndTag { name: "section" }
-}
-
 test "an icon doesn't hide an offer" {
   icon = `<svg><path d="M0 0h8v8z"/></svg>`
-  expect offers("<section><h2>Kettle</h2>{icon}<s>$30</s><b>$24</b></section>")
-    == "Kettle: was $30, now $24"
+  expect offers(kettle(after_name: icon)) == kettle_offer
 }
+
+test "capitals and entities are read, and a third price is left out" {
+  prices = "<s>&#36;30</s><b>$24 &nbsp; each</b><b>$5</b>"
+  expect offers("<SECTION><H1>Salt &amp; pepper</H1>{prices}</SECTION>")
+    == "Salt & pepper: was $30, now $24 each"
+}
+
+test "an h4 isn't an offer's heading" { expect offers(kettle().replace("h2", "h4")) == "" }
+
+test "if no offer matches, the sale around them does, as README.md warns" {
+  page = redesigned_page.replace("$30", "").replace("$45", "")
+  expect offers(page) == "Winter sale: was $5, now $50"
+}
+
+// Tags that don't pair up.
 
 // The tags pair up if nothing is left once empty elements have been removed, again and again.
 fn pairs_up(source: Str) -> Bool {
@@ -68,35 +114,36 @@ test "a page is nested as it was written, or refused if its tags don't pair up" 
   }
 }
 
-test "a name or a price isn't cut short" {
-  expect offers("<section><h2>Kettle < 2 l</h2><s>$30</s><b>$24</b></section>")
-    == "Kettle < 2 l: was $30, now $24"
-  expect offers("<section><h2><em>Red</em> kettle</h2><s>$30</s><b>$24</b></section>")
-    == "Red kettle: was $30, now $24"
-  expect offers("<section><h2>Kettle</h2><s>$<!-- -->30</s><b>$<!-- -->24</b></section>")
-    == "Kettle: was $30, now $24"
+test "a section isn't given the prices that come after it" {
+  mixer = "<section><h2>Mixer</h2><p>Sold out</section>"
+  delivery = "Delivery is <b>$5</b>, or free over <b>$50</b></div>"
+  expect offers(mixer + delivery) fails UnexpectedEndTag { name: "section" }
 }
 
-test "a name is read whole, whichever part of it is wrapped" {
-  name = "A < B & C"
-  from = each(0..=name.size)
-  to = each(from..=name.size)
-  heading = "<h2> {name[..from]}<em>{name[from..to]}</em>{name[to..]} </h2>"
-  expect offers("<section>{heading}<s>$30</s><b>$24</b></section>") == "{name}: was $30, now $24"
+test "the tags have to pair up in what isn't shown too" {
+  expect offers(kettle(after_name: "<div hidden><p>$1</div>")) fails UnexpectedEndTag {
+    name: "div",
+  }
+
+  expect offers("<div hidden>{kettle()}") fails :left_open(_)
 }
 
-test "a price is read whole, wherever a comment splits it" {
-  price = " $1,024.50 "
-  at = each(0..=price.size)
-  expect offers("<section><h2>Oven</h2><s>$2,000</s>{price[..at]}<!-- -->{price[at..]}</section>")
-    == "Oven: was $2,000, now $1,024.50"
+test "a page that's cut off prints no offer, and names the innermost node that's open" {
+  (rest, node) = each(
+    ("<section><h2>Mug</h2><s>$9</s><b>$6</b>", 8),
+    ("<div hidden>", 8),
+    ("Sale<div hidden>$1<b>$2</b><br><p>$3", 10),
+  )
+
+  var stdout = FakeStdout.new(), message = ""
+  with Console = edit stdout {
+    print_offers(kettle() + rest) catch e { message = "{e}" }
+  }
+
+  expect message == "node {node} was opened, but never closed" and stdout.out.is_empty()
 }
 
-const kettle_offer = "Kettle: was $30, now $24"
-
-fn kettle(name: Str = "Kettle", after_name: Str = "", now: Str = "<b>$24</b>") -> Text {
-  "<section><h2>{name}</h2>{after_name}<s>$30</s>{now}</section>"
-}
+// What a page doesn't show.
 
 test "a price that isn't shown isn't read" {
   after_name = each(
@@ -111,31 +158,6 @@ test "a price that isn't shown isn't read" {
 test "words that aren't shown aren't in a name" {
   unshown = each(`<style>h2{color:red}</style>`, `<svg><title>Star</title><path d="M0 0"/></svg>`)
   expect offers(kettle(name: "{unshown}Kettle")) == kettle_offer
-}
-
-fn pick(edit rng: Rng, choices: [Str]) -> Text { choices[rng.below(choices.size)] }
-
-// Returns tags that pair up, and scraps of text. Scraps that are neighbors make one run of text.
-fn random_markup(edit rng: Rng, depth: Size) -> List<Text> {
-  var pieces = List<Text>()
-  for _ in 0..rng.below(6) {
-    if depth == 0 or rng.chance(0.5) {
-      pieces.push(pick(edit rng, ["$", "$5", "$30", "24", ".99", ",", "Mug", " ", " ", "<br>"]))
-    } else if rng.chance(0.2) {
-      pieces.append(random_section(edit rng, depth - 1))
-    } else {
-      name = pick(edit rng, ["b", "div", "sup"])
-      pieces.append(["<{name}>"] + random_markup(edit rng, depth - 1) + ["</{name}>"])
-    }
-  }
-
-  pieces
-}
-
-fn random_section(edit rng: Rng, depth: Size = 2) -> List<Text> {
-  var pieces: List<Text> = ["<section>", "<h2>"]
-  pieces.append(random_markup(edit rng, min(depth, 1)) + ["</h2>"])
-  pieces + random_markup(edit rng, depth) + ["</section>"]
 }
 
 test "adding what isn't shown, anywhere in a page, changes no offer" {
@@ -174,24 +196,12 @@ test "text that's only hidden by styling is still read" {
   expect offers(kettle(now: "<b {attribute}>$24</b>")) == kettle_offer
 }
 
-test "the tags have to pair up in what isn't shown too" {
-  expect offers(kettle(after_name: "<div hidden><p>$1</div>")) fails UnexpectedEndTag {
-    name: "div",
-  }
-
-  expect offers("<div hidden>{kettle()}") fails :left_open(_)
-}
-
-test "a price can follow any kind of space" {
-  expect offers(kettle(now: each("&nbsp;$24<p>Delivery <b>$5</b></p>", "&thinsp;$24")))
+test "text in a noscript or a closed details is still read" {
+  expect offers(kettle(now: each("<noscript>$24</noscript>", "<details>$24</details>")))
     == kettle_offer
 }
 
-test "a name has one plain space between its words, and none around them" {
-  expect offers(kettle(name: "Kettle 1<br>2 litres")) == "Kettle 1 2 litres: was $30, now $24"
-  expect offers(kettle(name: "Kettle <br> 2 litres")) == "Kettle 2 litres: was $30, now $24"
-  expect offers(kettle(name: each("&nbsp;Kettle&nbsp;", "<em>K</em>ettle"))) == kettle_offer
-}
+// White space.
 
 // All of Unicode's white space, and some other ways that a page can write it.
 const spaces: List<Text> = (
@@ -212,6 +222,27 @@ test "changing one kind of white space for another changes no offer" {
   expect with_offers >= 20
 }
 
+// Names.
+
+test "a name isn't cut short" {
+  expect offers(kettle(name: "Kettle < 2 l")) == "Kettle < 2 l: was $30, now $24"
+  expect offers(kettle(name: "<em>Red</em> kettle")) == "Red kettle: was $30, now $24"
+}
+
+test "a name is read whole, whichever part of it is wrapped" {
+  name = "A < B & C"
+  from = each(0..=name.size)
+  to = each(from..=name.size)
+  wrapped = " {name[..from]}<em>{name[from..to]}</em>{name[to..]} "
+  expect offers(kettle(name: wrapped)) == "{name}: was $30, now $24"
+}
+
+test "a name has one plain space between its words, and none around them" {
+  expect offers(kettle(name: "Kettle 1<br>2 litres")) == "Kettle 1 2 litres: was $30, now $24"
+  expect offers(kettle(name: "Kettle <br> 2 litres")) == "Kettle 2 litres: was $30, now $24"
+  expect offers(kettle(name: each("&nbsp;Kettle&nbsp;", "<em>K</em>ettle"))) == kettle_offer
+}
+
 test "any run of spaces and line breaks in a name is one space, and is no name by itself" {
   space = spaces[each(0..spaces.size)]
   var gap = ""
@@ -221,6 +252,26 @@ test "any run of spaces and line breaks in a name is one space, and is no name b
 
   expect offers(kettle(name: "{gap}Red{gap}kettle{gap}")) == "Red kettle: was $30, now $24"
   expect offers(kettle(name: gap)) == ""
+}
+
+test "an amount in a name keeps its spaces" {
+  expect offers(kettle(name: "<b>$</b> 5 voucher")) == "$ 5 voucher: was $30, now $24"
+}
+
+// Prices.
+
+test "a price can follow any kind of space" {
+  expect offers(kettle(now: each("&nbsp;$24<p>Delivery <b>$5</b></p>", "&thinsp;$24")))
+    == kettle_offer
+}
+
+test "a price is read whole, wherever a comment splits it" {
+  expect offers(kettle(was: "<s>$<!-- -->30</s>", now: "<b>$<!-- -->24</b>")) == kettle_offer
+
+  price = " $1,024.50 "
+  at = each(0..=price.size)
+  expect offers(kettle(was: "<s>$2,000</s>", now: "{price[..at]}<!-- -->{price[at..]}"))
+    == "Kettle: was $2,000, now $1,024.50"
 }
 
 test "a price in pieces is read whole" {
@@ -236,6 +287,10 @@ test "a price doesn't take in a footnote, a count, a full stop or what follows i
   expect offers(kettle() + ".99") == kettle_offer
 }
 
+test "only 0 to 9 continue a price" {
+  expect offers(kettle(now: "<b>$24</b><sup>.\u{665}</sup>")) == kettle_offer
+}
+
 // Ways to end one text and start the next.
 const cuts: List<Text> = ["</b><b>", " </b>&nbsp;<img> <b>\n", "</b></p><p><b>", "<br>"]
 
@@ -246,8 +301,8 @@ test "both prices are read whole, however markup parts their sign, thousands and
     price.add(piece)
   }
 
-  expect offers("<section><h2>House</h2>{"<p><b>{price}</b></p>".repeat(2)}</section>")
-    == "House: was $1,024,000.50, now $1,024,000.50"
+  markup = "<p><b>{price}</b></p>"
+  expect offers(kettle(was: markup, now: markup)) == "Kettle: was $1,024,000.50, now $1,024,000.50"
 }
 
 test "a price takes in just the texts that the rule allows, and stops at the first that it doesn't" {
@@ -267,45 +322,7 @@ test "a price's section is the innermost one around it, with all that's inside t
   expect offers(kettle(now: "$24<section>.99</section>")) == "Kettle: was $30, now $24.99"
 }
 
-test "an amount in a name keeps its spaces" {
-  expect offers(kettle(name: "<b>$</b> 5 voucher")) == "$ 5 voucher: was $30, now $24"
-}
-
-test "if no offer matches, the sale around them does, as README.md warns" {
-  page = redesigned_page.replace("$30", "").replace("$45", "")
-  expect offers(page) == "Winter sale: was $5, now $50"
-}
-
-test "the rules have the gaps that README.md gives" {
-  expect offers(kettle(now: each("<noscript>$24</noscript>", "<details>$24</details>")))
-    == kettle_offer
+test "the rule for pieces can be wrong either way, as README.md says" {
   expect offers(kettle(now: "$24<span>.</span>99")) == kettle_offer
   expect offers(kettle(now: "<b>$24</b><p>.5 kg</p>")) == "Kettle: was $30, now $24.5 kg"
-}
-
-test "capitals and entities are read, and a third price is left out" {
-  prices = "<s>&#36;30</s><b>$24 &nbsp; each</b><b>$5</b>"
-  expect offers("<SECTION><H1>Salt &amp; pepper</H1>{prices}</SECTION>")
-    == "Salt & pepper: was $30, now $24 each"
-}
-
-test "only 0 to 9 continue a price" {
-  expect offers(kettle(now: "<b>$24</b><sup>.\u{665}</sup>")) == kettle_offer
-}
-
-test "an h4 isn't an offer's heading" { expect offers(kettle().replace("h2", "h4")) == "" }
-
-test "a page that's cut off prints no offer, and names the innermost node that's open" {
-  (rest, node) = each(
-    ("<section><h2>Mug</h2><s>$9</s><b>$6</b>", 8),
-    ("<div hidden>", 8),
-    ("Sale<div hidden>$1<b>$2</b><br><p>$3", 10),
-  )
-
-  var stdout = FakeStdout.new(), message = ""
-  with Console = edit stdout {
-    print_offers(kettle() + rest) catch e { message = "{e}" }
-  }
-
-  expect message == "node {node} was opened, but never closed" and stdout.out.is_empty()
 }

@@ -6,12 +6,9 @@ import treesketch { Tree, find }
 import ../tests/notation { nested, tree, wide }
 import ../tests/plain
 import ../tests/samples { numbered_tree, random_depths }
+import ../tests/timing { Stopwatch, WrongAnswer, WrongCalls }
 
 const size = 2_000_000
-
-data WrongAnswer { case: Text }
-data WrongCalls { case: Text, calls: Int }
-data TooSlow { case: Text }
 
 fn check<T>(
   case: Str,
@@ -20,23 +17,17 @@ fn check<T>(
   matches: fn(T, T) -> Bool,
   expected: [List<Int>],
 ) {
+  // A part takes about 10 ms, so this leaves room for a slow machine, but not for quadratic time.
+  watch = Stopwatch("{case}, with {pattern.size()} parts", 1s * pattern.size())
   var calls = 0
-  start = Clock.monotonic()
   found = find(pattern, document, (part, node) => {
     calls += 1
     matches(part, node)
   })
 
-  took = Clock.monotonic() - start
-
-  Console.print(
-    "{case}: {pattern.size()} parts, {document.size()} nodes, {found.size} found, {took.ms()} ms"
-  )
+  watch.report()
   if found.map(one => one.nodes.map(Int)) != expected { fail WrongAnswer { case } }
   if calls != pattern.size() * document.size() { fail WrongCalls { case, calls } }
-
-  // A part takes about 10 ms, so this leaves room for a slow machine, but not for quadratic time.
-  if took > 1s * pattern.size() { fail TooSlow { case } }
 }
 
 // In a pattern, a . matches any node.

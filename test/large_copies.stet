@@ -3,12 +3,9 @@
 // part, each copy's node, and how long it took to find and read them.
 import treesketch { Occurrence, find_copies }
 import ../tests/notation { nested, sketch, tree }
+import ../tests/timing { Stopwatch, WrongAnswer, WrongCalls }
 
 const records = 500_000
-
-data WrongAnswer { case: Text, part: Int }
-data WrongCalls { case: Text, calls: Int }
-data TooSlow { case: Text }
 
 // A part has this many copies in all, spread evenly over its parent's. They're `step` nodes apart.
 data Expected { count: Size, first: Size? = none, step: Size = 0 }
@@ -23,7 +20,7 @@ fn check(case: Str, pattern_text: Str, document_text: Str, expected: [Expected])
   pattern = sketch(pattern_text)
   document = tree(document_text)
   var calls = 0
-  start = Clock.monotonic()
+  watch = Stopwatch(case)
   var copies = List.filled(pattern.size(), List<Occurrence>())
   copies[0] = find_copies(pattern, document, (part, node) => {
     calls += 1
@@ -35,56 +32,48 @@ fn check(case: Str, pattern_text: Str, document_text: Str, expected: [Expected])
     if pattern.value(part) is :part(_, _) { tested_parts += 1 }
     if pattern.parent(part) is some(parent) {
       lists = copies[parent].map(outer => outer.copies(part))
-      if lists.any(list => list.size * lists.size != wanted.count) {
-        fail WrongAnswer { case, part }
-      }
+      if lists.any(list => list.size * lists.size != wanted.count) { fail wrong(case, part) }
 
       copies[part] = lists.flat_map(list => list)
     }
 
     nodes = List.filled_by(wanted.count, i => wanted.first.map(first => first + i * wanted.step))
-    if copies[part].map(inner => inner.node().map(Int)) != nodes { fail WrongAnswer { case, part } }
+    if copies[part].map(inner => inner.node().map(Int)) != nodes { fail wrong(case, part) }
   }
 
   if calls != tested_parts * document.size() { fail WrongCalls { case, calls } }
-  report(case, Clock.monotonic() - start)
+  watch.report()
 }
 
-fn report(case: Str, took: Duration) {
-  Console.print("{case}: {took.ms()} ms")
-  if took > 10s { fail TooSlow { case } }
-}
+fn wrong(case: Str, part: Int) -> WrongAnswer { WrongAnswer { case: "{case}, part {part}" } }
 
 fn flat_page() {
   case = "a flat page"
   pattern = sketch("s([h p*]+)")
   page = tree("s({"hpp".repeat(records)})")
-  start = Clock.monotonic()
-  [root] = find_copies(pattern, page, (part, node) => part == node)
-    else fail WrongAnswer { case, part: 0 }
+  watch = Stopwatch(case)
+  [root] = find_copies(pattern, page, (part, node) => part == node) else fail wrong(case, 0)
   offers = root.copies(1)
-  if root.branch() != 0 or offers.size != records { fail WrongAnswer { case, part: 1 } }
+  if root.branch() != 0 or offers.size != records { fail wrong(case, 1) }
   for i, offer in offers {
-    if offer.copies(2).map(h => h.node()) != [3 * i + 1] { fail WrongAnswer { case, part: 2 } }
-    if offer.copies(3).map(p => p.node()) != [3 * i + 2, 3 * i + 3] {
-      fail WrongAnswer { case, part: 3 }
-    }
+    if offer.copies(2).map(h => h.node()) != [3 * i + 1] { fail wrong(case, 2) }
+    if offer.copies(3).map(p => p.node()) != [3 * i + 2, 3 * i + 3] { fail wrong(case, 3) }
   }
 
-  report(case, Clock.monotonic() - start)
+  watch.report()
 }
 
 // Reading one child mustn't walk through the copies of the others.
 fn footer_of_each_price() {
   case = "a footer that's read for each price"
   page = tree("s({"p".repeat(records)} f)")
-  start = Clock.monotonic()
+  watch = Stopwatch(case)
   roots = find_copies(sketch("s(p+ f)"), page, (part, node) => part == node)
   if roots[0].copies(1).count(_ => roots[0].copies(2)[0].node() == records + 1) != records {
-    fail WrongAnswer { case, part: 2 }
+    fail wrong(case, 2)
   }
 
-  report(case, Clock.monotonic() - start)
+  watch.report()
 }
 
 fn main() {

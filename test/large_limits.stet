@@ -2,13 +2,12 @@
 // result, how far and how often the test was asked, and how long the search took.
 import treesketch { Tree, find, find_copies, one, repeated }
 import ../tests/notation { nested, sketch, tree }
+import ../tests/timing { Stopwatch, TooSlow, WrongAnswer }
 
 const records = 500_000
 
-data WrongAnswer { case: Text }
 data AskedTooFar { case: Text, node: Int }
 data AskedTwice { case: Text, node: Int }
-data TooSlow { case: Text }
 
 // Searches for s(h p) by `find`, or for s(h p+) by `find_copies`. Each part's and node's value is
 // its number.
@@ -32,17 +31,15 @@ fn check(name: Str, page: Tree<Char>, limit: Size, expected: [List<Size>]) {
   for is_marked in [false, true] {
     case = "{name}, by {if is_marked { "find_copies" } else { "find" }}"
     var asked = List.filled(page.size(), [false; 3])
-    start = Clock.monotonic()
+    watch = Stopwatch(case)
     found = search(numbers, is_marked, limit, (part, node) => {
       if node >= allowed { fail AskedTooFar { case, node } }
       if replace(edit asked[node][part], true) { fail AskedTwice { case, node } }
       page.value(node) == ['s', 'h', 'p'][part]
     })
 
-    took = Clock.monotonic() - start
-    Console.print("{case}: {took.micros()} us")
+    watch.report()
     if found != expected { fail WrongAnswer { case } }
-    if took > 10s { fail TooSlow { case } }
   }
 }
 
@@ -54,36 +51,37 @@ fn check_short_record_before_long_one() {
   case = "a short record before a long one, a thousand times"
   pattern = sketch("s(h p {"k?".repeat(100)})")
   page = tree("b(s(hp) s(hp{"x".repeat(2_000_000)}))")
-  start = Clock.monotonic()
+  watch = Stopwatch(case)
   for _ in 0..1000 {
     [root] = find_copies(pattern, page, (part, node) => part == node, limit: 1)
       else fail WrongAnswer { case }
     inside =
       pattern.children(0).flat_map(part => root.copies(part)).filter_map(inner => inner.node())
     if root.branch() != 1 or inside != [2, 3] { fail WrongAnswer { case } }
-    if Clock.monotonic() - start > 10s { fail TooSlow { case } }
+    watch.check()
   }
 
-  Console.print("{case}: {(Clock.monotonic() - start).micros()} us")
+  watch.report()
 }
 
 // Times both searches, with parts of every kind. The best of many tries ignores a busy machine.
 fn best_time(page: Tree<Char>, limit: Size) -> Duration {
+  case = "a timed search"
   plain = tree("s(h p)")
   marked = sketch("s(k? [h p(k*)+ k?]+)")
 
   var times = List<Duration>()
   for _ in 0..20 {
-    start = Clock.monotonic()
+    watch = Stopwatch(case)
 
     // One search is only a few ticks of the clock.
     for _ in 0..25 {
       count = find(plain, page, (part, node) => part == node, limit).size
         + find_copies(marked, page, (part, node) => part == node, limit).size
-      if count != 2 * limit { fail WrongAnswer { case: "a timed search" } }
+      if count != 2 * limit { fail WrongAnswer { case } }
     }
 
-    times.push(Clock.monotonic() - start)
+    times.push(watch.elapsed())
   }
 
   times.min() else panic("there were tries")

@@ -1,11 +1,6 @@
 import treesketch { Tree, find }
 import ./notation { tree }
-
-// In a pattern, a . matches any node.
-fn found(pattern: Str, document: Str) -> List<List<Size>> {
-  find(tree(pattern), tree(document), (part, node) => part == '.' or part == node)
-    .map(each_match => each_match.nodes)
-}
+import ./searches { Unreadable, found }
 
 test "wrappers and extra siblings are skipped" {
   expect found("s(h p p)", "s(h p p)") == [[0, 1, 2, 3]]
@@ -69,11 +64,9 @@ test "the test is called once for each pair" {
   expect pairs.sorted() == ["ax", "ay", "az", "bx", "by", "bz"]
 }
 
-data Unreadable { node: Char }
-
 test "a test's failure is passed on" {
   expect find(tree("a"), tree("a(x a)"), (part, node) => {
-    if node == 'x' { fail Unreadable { node } }
+    if node == 'x' { fail Unreadable { asked: node } }
     part == node
-  }) fails Unreadable { node: 'x' }
+  }) fails Unreadable { asked: 'x' }
 }

@@ -1,9 +1,6 @@
 import treesketch { Tree, find, find_copies }
 import ./notation { sketch, tree }
-
-fn found(pattern: Str, document: Str, limit: Size) -> List<List<Size>> {
-  find(tree(pattern), tree(document), (part, node) => part == node, limit).map(one => one.nodes)
-}
+import ./searches { Unreadable, found }
 
 const sections = "b(s(h p) s(h) s(h d(p)) s(h p))"
 
@@ -39,14 +36,12 @@ test "a branch isn't a result if a smaller one turns up late inside it" {
   expect found("s(p)", "s(p {"x ".repeat(gap)}s(p))", 1) == [[gap + 2, gap + 3]]
 }
 
-data Unreadable { node: Int }
-
 // Returns the first ten branches of s(h p), where one b holds it many times over. Each node's value
 // is its number.
 fn first_ten(is_unreadable: fn(Int) -> Bool) -> List<Size> {
   page = Tree(0, List.filled_by(100, i => Tree(3 * i + 1, [Tree(3 * i + 2), Tree(3 * i + 3)])))
   all = find(Tree(0, [Tree(1), Tree(2)]), page, (part, node) => {
-    if is_unreadable(node) { fail Unreadable { node } }
+    if is_unreadable(node) { fail Unreadable { asked: node } }
     node > 0 and (node - 1) % 3 == part
   }, limit: 10)
 
@@ -59,5 +54,5 @@ test "a failure far down the page is never met" {
 
 test "a failure before the last result ends is passed on" {
   bad = each(2, 30)
-  expect first_ten(node => node == bad) fails Unreadable { node } and node == bad
+  expect first_ten(node => node == bad) fails Unreadable { asked } and asked == bad
 }

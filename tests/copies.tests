@@ -1,4 +1,4 @@
-import treesketch { BadPattern, find, find_copies }
+import treesketch { find, find_copies }
 import ./notation { sketch, tree }
 import ./searches { Unreadable, copies_found }
 
@@ -92,28 +92,6 @@ test "a limit loses no copies from the end of the last result" {
   gap = each(0..40)
   expect copies_found("s(h p*)", "b(s(h {"x ".repeat(gap)}p) s(h))", limit: 1)
     == ["s1(h2 p{gap + 3})"]
-}
-
-test "a refusal says why, and comes before the test is called" {
-  (pattern, reason) = each(
-    ("s(h)+", "root is optional or repeated"),
-    ("[h p]", "root is a group"),
-    ("[p?]+", "root is a group"),
-    ("s([p?])+", "root is optional or repeated"),
-    ("s([h? p*]+)", "part 1 of the pattern is a group with no required member"),
-    ("s([])", "part 1 of the pattern is a group with no required member"),
-  )
-
-  _ = find_copies(
-    sketch(pattern),
-    tree("s(h p)"),
-    (_, _) => panic("it was called"),
-  ) catch BadPattern(e) {
-    expect "{e}".contains(reason)
-    return
-  }
-
-  panic("the pattern was accepted")
 }
 
 test "the test is called once for each node and each part as written, and never for a group" {

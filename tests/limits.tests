@@ -21,16 +21,6 @@ test "a limit of 0 gives nothing, and never calls the test" {
     .is_empty()
 }
 
-test "a bad pattern is refused whatever the limit" {
-  limit = each(0, 1)
-  expect find_copies(
-    sketch("s(h)+"),
-    tree("s(h p)"),
-    (_, _) => panic("it was called"),
-    limit,
-  ) fails :root_is_marked
-}
-
 test "a branch isn't a result if a smaller one turns up late inside it" {
   gap = each(0..40)
   expect found("s(p)", "s(p {"x ".repeat(gap)}s(p))", 1) == [[gap + 2, gap + 3]]

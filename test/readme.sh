@@ -1,19 +1,23 @@
 #!/bin/sh
-# Does what README.md tells a user to: adds the package to a new program, and releases each example.
-# A comment in it, or a text block after it, says what it prints. This script starts in the package's
-# folder.
+# Does what README.md tells a user to: runs the demo, adds the package to a new program, and releases
+# each example. The text block after an example says what it prints. This script starts in the
+# package's folder.
 set -eu
 
 package=$PWD
 work=$(mktemp -d)
 trap 'rm -rf "$work"' EXIT
 
-name=$(sed -n 's|.*`stet add PATH/TO/THIS/FOLDER \([^`]*\)`.*|\1|p' README.md)
-stet new "$work/app" tool empty
-cd "$work/app"
-stet add "$package" "$name"
+# Prints the lines of README.md's one block in the language $1.
+only_block() { sed -n "/^\`\`\`$1\$/,/^\`\`\`\$/p" "$package/README.md" | sed '1d;$d'; }
 
-rm -f src/*.tests
+# The demo's block has its command, and then what that prints.
+eval "$(only_block console | sed -n '1s/^\$ //p')" > "$work/printed"
+test -s "$work/printed"
+only_block console | sed 1d | diff - "$work/printed"
+
+cd "$work"
+eval "$(only_block sh | sed 's|PATH/TO/THIS/FOLDER|"$package"|')"
 
 # Prints the lines of README.md's blocks in the language $1 that belong to example number $2.
 block() {
@@ -26,8 +30,7 @@ block() {
 
 for example in $(seq "$(grep -c '^```stet$' "$package/README.md")"); do
   block stet "$example" > src/main.stet
-  sed -n 's|.*Console\.print.*  // ||p' src/main.stet > "$work/expected"
-  block text "$example" >> "$work/expected"
+  block text "$example" > "$work/expected"
   test -s "$work/expected"
 
   stet release > "$work/report" 2>&1 || { cat "$work/report"; exit 1; }

@@ -206,7 +206,6 @@ internal fn Problem.first_branches(self, spots: [BitSet], limit: Size?) -> List<
   var branches = spots[0].list()
   proof spots_are_branches(self, branches)
   if limit is some(most) { branches.truncate(most) }
-  proof kept_branches_are_read(self, limit)
   branches
 }
 
@@ -231,14 +230,7 @@ internal fn Problem.solve(self, limit: Size?) -> List<Match> {
   spots = @all_spots()
   branches = @first_branches(spots, limit)
   var all = List<Match>()
-  for done, branch in branches {
-    invariant all.size == done
-    invariant every i in 0..done {
-      @is_match(all[i].nodes) and @is_earliest(all[i].nodes) and all[i].branch() == branches[i]
-    }
-
-    all.push(Match { nodes: @place_parts(spots, branch) })
-  }
+  for branch in branches { all.push(Match { nodes: @place_parts(spots, branch) }) }
 
   proof matches_have_spots(self, limit, all)
   all

@@ -243,7 +243,6 @@ fn Guide.settle(self, branch: Size) -> Copies {
   proof fits_until_start(@problem, 1, @problem.pattern.size(), end)
   @plan_children(progress, end, edit tasks)
   proof plans_are_in_order(@problem, tasks, [], 0, 0, end)
-  proof plans_are_thorough(@problem, progress, [], tasks)
   while not tasks.is_empty() {
     // The copies so far begin the best match, and the tasks have room to finish it.
     invariant is_on_track(@problem, progress, tasks) and progress.nodes[0] == branch

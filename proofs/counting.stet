@@ -237,8 +237,6 @@ proof fn counting_is_thorough(
       }
     }
   }
-
-  prove every at in 1..size { progress.copy_is_linked(problem, tasks, at) }
 }
 
 // A new copy's children each start with their last deadline.

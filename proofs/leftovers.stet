@@ -58,7 +58,6 @@ proof fn starts_in_time(
 
   claim from <= copy_start(problem, copies.parts[at], progress.deadlines[at])
 
-  prove progress.copy_is_linked(problem, [], at)
   prove every inner in at..copies.shape.ends[at] {
     lies_within(problem, copies.nodes[inner], from, progress.deadlines[at])
   } by {

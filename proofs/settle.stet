@@ -314,9 +314,6 @@ proof fn closing_is_sound(problem: Problem, before: Progress, after: Progress, t
   require is_sound(problem, before, tasks), after.has_closed(problem, before)
   require every task in tasks { task.parent < before.draft.current }
   claim is_sound(problem, after, tasks)
-
-  prove after.keeps_shape(problem)
-  prove every task in tasks { after.has_room_for(problem, task) }
 }
 
 proof fn top_task_is_first(problem: Problem, progress: Progress, rest: [Task], task: Task) {
@@ -344,7 +341,6 @@ proof fn counting_is_sound(
 
   top_task_is_first(problem, progress, rest, task)
 
-  prove are_stacked(problem, tasks)
   counting_keeps_tasks(problem, progress, rest, task, tasks)
 }
 

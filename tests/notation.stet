@@ -3,18 +3,21 @@
 import treesketch { Mark, Pattern, Piece, Tree }
 import ./samples { tree_by_depths }
 
+pub data BadNotation { reason: Text }
+
 pub fn tree(text: Str) -> Tree<Char> {
-  read(text, item => {
-    if item.label is some(label) and item.mark == :one { return label }
-    panic("only a sketch has marks and groups")
-  })
+  items = items_of(text)
+  if items.any(item => item.mark != :one) { fail BadNotation { reason: "a tree has no marks" } }
+  labels = items.map(item => item.label else fail BadNotation { reason: "a tree has no groups" })
+  tree_by_depths(items.map(item => item.depth), node => labels[node])
 }
 
 // A pattern can also have groups, as in "[a b]", and the marks ?, + and * after a part or a group.
 pub fn sketch(text: Str) -> Pattern<Char> {
-  read<Piece<Char>>(text, item => match item.label {
-    some(label) => :part(item.mark, label)
-    none => :group(item.mark)
+  items = items_of(text)
+  tree_by_depths<Piece<Char>>(items.map(item => item.depth), part => match items[part].label {
+    some(label) => :part(items[part].mark, label)
+    none => :group(items[part].mark)
   })
 }
 
@@ -29,14 +32,16 @@ pub fn nested(opening: Str, inside: Str, closing: Str, depth: Size) -> Text {
 // A group has no label.
 data Item { label: Char?, depth: Int, mark: Mark = :one }
 
-fn read<T>(text: Str, value_of: fn(Item) -> T) -> Tree<T> {
+fn items_of(text: Str) -> List<Item> {
   // `latest` is the item that a mark or a ( would belong to.
   var items = List<Item>(), open = List<Size>(), latest: Size = 0
   for symbol in text.chars {
     match symbol {
       ' ' => {}
+      '(' | '?' | '+' | '*' if items.is_empty() => fail BadNotation { reason: "a label is missing" }
       '(' => open.push(latest)
-      ')' | ']' => latest = open.pop() else panic("a bracket was never opened")
+      ')' | ']' => latest = open.pop()
+        else fail BadNotation { reason: "a bracket was never opened" }
       '?' => items[latest].mark = :optional
       '+' => items[latest].mark = :repeated
       '*' => items[latest].mark = :any_number
@@ -48,6 +53,10 @@ fn read<T>(text: Str, value_of: fn(Item) -> T) -> Tree<T> {
     }
   }
 
-  if not open.is_empty() { panic("a bracket was never closed") }
-  tree_by_depths(items.map(item => item.depth), at => value_of(items[at]))
+  if not open.is_empty() { fail BadNotation { reason: "a bracket was never closed" } }
+  if items.count(item => item.depth == 0) != 1 {
+    fail BadNotation { reason: "there has to be one root" }
+  }
+
+  items
 }
